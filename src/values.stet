@@ -1,0 +1,61 @@
+// Reads JSON, and decides when two values are equal.
+import json { Tree }
+import ./places { Place }
+
+// Something in a file that its author has to correct.
+pub data Mistake { message: Text }
+
+pub fn mistake(place: Place, reason: Str) -> Mistake {
+  Mistake { message: if place.name.is_empty() { "{reason}" } else { "{place.name}: {reason}" } }
+}
+
+// Two values have the same identity exactly when they're equal, whatever the order of their keys
+// and the spelling of their numbers. Nothing is rounded.
+pub type Identity = distinct Text
+
+pub fn identity(value: Tree) -> Identity {
+  Identity(json.normalize(value.json()) catch e { panic("a tree isn't valid JSON: {e}") })
+}
+
+// Returns -1, 0 or 1 if the first number is below, equal to or above the second.
+pub fn compare(first: json.Number, second: json.Number) -> Int {
+  first.compare(second) else panic("parse refuses numbers that can't be compared")
+}
+
+// Reads JSON that may have comments and trailing commas. Numbers keep their spelling. Keys are
+// sorted, so that nothing after this can depend on the order that they were written in.
+pub fn parse(source: Str) -> Tree {
+  // Repeated keys are refused below, where the message can say which one it is.
+  options = json.Options { allow_comments: true, allow_duplicates: true }
+  doc = json.parse_with(source, options) catch e { fail json_mistake(e) }
+  check_comparable(doc.root(), Place.top())
+  var value = doc.tree() catch e { fail json_mistake(e) }
+  value.sort()
+  value
+}
+
+pub fn json_mistake(error: json.Error) -> Mistake { Mistake { message: error.public_message() } }
+
+// Refuses the JSON whose value is unclear, or can't be compared exactly.
+fn check_comparable(node: json.Node, place: Place) {
+  match node.value() {
+    :number(digits) => {
+      number = json.Number.of(digits) else panic("the parser accepted an invalid number")
+      if number.compare(number) is none { fail mistake(place, "the exponent is too long") }
+    }
+    :text(_) => if json.has_lone_surrogate(node.json()) {
+      fail mistake(place, "the string has half of a surrogate pair")
+    }
+    :list(items) => for index, item in items.list() { check_comparable(item, place.item(index)) }
+    :object(members) => {
+      var keys = Set<Text>()
+      for member in members {
+        inner = place.member(member.name)
+        if keys.has(member.name) { fail mistake(inner, "this key is written twice") }
+        keys.add(member.name)
+        check_comparable(member.value, inner)
+      }
+    }
+    else => {}
+  }
+}
