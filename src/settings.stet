@@ -1,0 +1,156 @@
+// Reads a settings file. README.md describes the format.
+import json { Tree }
+import ./places { Place }
+import ./templates { Alternative, Choice, Member, Template, Variation }
+import ./values { mistake }
+
+pub fn parse(source: Str) -> Template {
+  top = values.parse(source)
+  var links = List<LinkUse>()
+  members = read_members(top, Place.top(), edit links)
+  check_links(links)
+  :object(members)
+}
+
+// A list of values that has a link.
+type LinkUse { link: Text, place: Place, size: Size }
+
+fn check_links(lists: [LinkUse]) {
+  claim succeeds == every list in lists {
+    lists.count(other => other.link == list.link) > 1
+      and every other in lists { other.link != list.link or other.size == list.size }
+  }
+
+  for list in lists {
+    link = json.quote(list.link)
+
+    // A misspelled link would otherwise vary by itself, and use up numbers for unwanted runs.
+    if lists.count(other => other.link == list.link) <= 1 {
+      fail mistake(list.place, "no other list has the link {link}")
+    }
+
+    if lists.first_where(other => other.link == list.link and other.size != list.size)
+        is some(odd) {
+      fail values.Mistake {
+        message: "lists with the link {link} must have equal lengths, but "
+          + "{list.place.name} has {list.size} and {odd.place.name} has {odd.size}",
+      }
+    }
+  }
+}
+
+fn read_template(value: Tree, place: Place, edit links: List<LinkUse>) -> Template {
+  match value {
+    :object(_) if value.get("$vary") is some(options) => {
+      check_keys(value, place, ["$vary", "$link"])
+      :vary(read_variation(options, read_link(value, place), place, edit links))
+    }
+    :object(_) => :object(read_members(value, place, edit links))
+    :list(items) => :list(read_items(items, place, edit links))
+    else => :fixed(value)
+  }
+}
+
+fn read_items(items: [Tree], place: Place, edit links: List<LinkUse>) -> List<Template> {
+  var read = List<Template>()
+  for index, item in items {
+    read.push(read_template(item, place.item(index), edit links))
+  }
+
+  read
+}
+
+fn read_link(marked: Tree, place: Place) -> Text? {
+  :text(name) = try marked.get("$link") else fail mistake(place, "$link needs a name in quotes")
+  name
+}
+
+fn read_variation(
+  options: Tree,
+  link: Text?,
+  place: Place,
+  edit links: List<LinkUse>,
+) -> Variation {
+  :list(items) = options else fail mistake(place, "$vary needs a list of values")
+  if items.is_empty() { fail mistake(place, "$vary needs at least one value") }
+  if link is some(name) { links.push(LinkUse { link: name, place, size: items.size }) }
+  Variation { values: read_items(items, place.member("$vary"), edit links), link }
+}
+
+fn read_members(object: Tree, place: Place, edit links: List<LinkUse>) -> List<Member> {
+  :object(fields) = object else fail mistake(place, "must be an object of parameters")
+  var members = List<Member>()
+  for index, key in fields.names {
+    value = fields.values[index]
+    inner = place.member(key)
+    if key.starts_with("$") { fail mistake(inner, advice_on_stray_mark(key)) }
+    if value.get("$choose") is some(options) {
+      check_keys(value, inner, ["$choose"])
+      members.push(:choice(read_choice(key, options, inner, edit links)))
+    } else {
+      members.push(:parameter(key, read_template(value, inner, edit links)))
+    }
+  }
+
+  check_no_clash(members, place)
+  members
+}
+
+table advice_on_stray_mark(key: Str) -> Str {
+  "$vary" or "$choose" => "this mark has to be the value of a key"
+  "$link"              => "this mark has to be beside $vary"
+  else                 => "unknown mark: expected $vary, $link or $choose"
+}
+
+fn read_choice(key: Str, options: Tree, place: Place, edit links: List<LinkUse>) -> Choice {
+  :object(fields) = options else fail mistake(place, "$choose needs an object of alternatives")
+  if fields.names.is_empty() {
+    fail mistake(place, "$choose needs at least one alternative")
+  }
+
+  var alternatives = List<Alternative>()
+  for index, name in fields.names {
+    inner = place.member("$choose").member(name)
+    members = read_members(fields.values[index], inner, edit links)
+    alternatives.push(Alternative { name, members })
+  }
+
+  Choice { key, alternatives }
+}
+
+// Refuses any key but the allowed ones, the first of which is the mark itself.
+fn check_keys(marked: Tree, place: Place, allowed: [Str]) {
+  if marked is :object(fields)
+      and fields.names.first_where(key => not allowed.has(key)) is some(extra) {
+    fail mistake(place, "{json.quote(extra)} can't be beside {allowed[0]}")
+  }
+}
+
+// An alternative's parameters go beside its name, where they must not replace anything.
+fn check_no_clash(members: [Member], place: Place) {
+  var seen = Set<Text>()
+  for key in possible_keys(members) {
+    if seen.has(key) {
+      fail mistake(place.member(key), "an alternative brings this parameter, but it's already set")
+    }
+
+    seen.add(key)
+  }
+}
+
+// Lists the keys that the members can give a run. One is listed twice if a run could get it twice.
+fn possible_keys(members: [Member]) -> List<Text> {
+  var keys = List<Text>()
+  for member in members {
+    match member {
+      :parameter(key, _) => keys.push(key)
+      :choice(choice) => {
+        keys.push(choice.key)
+        brought = choice.alternatives.flat_map(alternative => possible_keys(alternative.members))
+        keys.append(Set.of(brought).keys())
+      }
+    }
+  }
+
+  keys
+}
