@@ -68,3 +68,84 @@ test "a malformed mark is refused, with its place" {
   expect refusal(`{"a": {"$choose": {"b": 1}}}`) == "a.$choose.b: must be an object of parameters"
   expect refusal(`{"a": {"$choose": {"b": {}}, "c": 1}}`) == `a: "c" can't be beside $choose`
 }
+
+// The model below doesn't walk a tree. It gives every parameter every position, even in an unchosen
+// alternative, keeps the assignments whose links agree, and then drops what's unchosen.
+type Kind = single | free | linked_mass | linked_angle | choice
+type Position = Int where 0 <= it <= 1
+
+// A parameter is inside an alternative of one of the choices before it, or else at the top.
+data Parameter { kind: Kind, owner: u8, alternative: Position }
+type Sketch = List<Parameter> where it.size <= 8
+
+fn owner_of(sketch: [Parameter], index: Int) -> Int? {
+  var choices = List<Int>()
+  for earlier in 0..index {
+    if sketch[earlier].kind is :choice { choices.push(earlier) }
+  }
+
+  choices.get(Int(sketch[index].owner) % (choices.size + 1))
+}
+
+fn source_of(sketch: [Parameter], owner: Int? = none, alternative: Int = 0) -> Text {
+  var members = List<Text>()
+  for index, parameter in reverse sketch {
+    if owner_of(sketch, index) != owner { continue }
+    if owner is not none and parameter.alternative != alternative { continue }
+    value: Text = match parameter.kind {
+      :single => `"0"`
+      :free => `{"$vary": ["0", "1"]}`
+      :linked_mass => `{"$vary": ["0", "1"], "$link": "mass"}`
+      :linked_angle => `{"$vary": ["0", "1"], "$link": "angle"}`
+      :choice => `{"$choose": {"0": `
+        + source_of(sketch, index, 0)
+        + `, "1": `
+        + source_of(sketch, index, 1)
+        + `}}`
+    }
+
+    members.push("\"p{index}\": {value}")
+  }
+
+  `{` + members.join(", ") + `}`
+}
+
+fn modeled_run(sketch: [Parameter], positions: [Int]) -> Text? {
+  var is_chosen = List<Bool>(), members = List<Text>()
+  for index, parameter in sketch {
+    if parameter.kind is :single and positions[index] != 0 { return none }
+    for other in 0..index {
+      is_linked =
+        parameter.kind is :linked_mass | :linked_angle and sketch[other].kind == parameter.kind
+      if is_linked and positions[other] != positions[index] { return none }
+    }
+
+    is_chosen.push(match owner_of(sketch, index) {
+      some(owner) => is_chosen[owner] and positions[owner] == parameter.alternative
+      none => true
+    })
+
+    if is_chosen[index] { members.push("\"p{index}\":\"{positions[index]}\"") }
+  }
+
+  `{` + members.join(",") + `}`
+}
+
+test "the expansion gives each of the model's runs exactly once" (drawn: Sketch) {
+  // A link needs two lists, so one that was drawn once gets a partner.
+  var sketch: List<Parameter> = copy drawn
+  for kind in [Kind.linked_mass, Kind.linked_angle] {
+    if sketch.count(parameter => parameter.kind == kind) == 1 {
+      sketch.push(Parameter { kind, owner: 1, alternative: 0 })
+    }
+  }
+
+  var expected = Set<Text>()
+  for bits in 0..(1 << sketch.size) {
+    positions = List.filled_by(sketch.size, index => (bits >> index) & 1)
+    if modeled_run(sketch, positions) is some(run) { expected.add(run) }
+  }
+
+  found = runs(source_of(sketch)).map(run => json.normalize(run))
+  expect found.sorted() == expected.keys().sorted()
+}
