@@ -1,15 +1,20 @@
 // Reads a settings file. README.md describes the format.
 import json { Tree }
+import ./exclusions { Rule }
 import ./places { Place }
 import ./templates { Alternative, Choice, Member, Template, Variation }
 import ./values { mistake }
 
-pub fn parse(source: Str) -> Template {
-  top = values.parse(source)
-  var links = List<LinkUse>()
-  members = read_members(top, Place.top(), edit links)
+pub data Settings { template: Template, rules: List<Rule> }
+
+pub fn parse(source: Str) -> Settings {
+  var top = values.parse(source), links = List<LinkUse>()
+  written_rules = top.remove("$exclude") else :list([])
+  template = Template.object(read_members(top, Place.top(), edit links))
   check_links(links)
-  :object(members)
+  place = Place.top().member("$exclude")
+  rules = exclusions.read_rules(written_rules, place, template.possible_places())
+  Settings { template, rules }
 }
 
 // A list of values that has a link.
@@ -99,6 +104,7 @@ fn read_members(object: Tree, place: Place, edit links: List<LinkUse>) -> List<M
 table advice_on_stray_mark(key: Str) -> Str {
   "$vary" or "$choose" => "this mark has to be the value of a key"
   "$link"              => "this mark has to be beside $vary"
+  "$exclude"           => "this mark has to be at the top of the file"
   else                 => "unknown mark: expected $vary, $link or $choose"
 }
 

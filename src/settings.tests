@@ -1,6 +1,6 @@
 fn runs(source: Str) -> List<Text> {
   var found = List<Text>()
-  parse(source).for_each_combination(run => found.push(run.json()))
+  parse(source).template.for_each_combination(run => found.push(run.json()))
   found
 }
 

@@ -1,6 +1,8 @@
 // Settings with variations in them, and the runs that those stand for.
 import json { Tree }
+import ./places { Place }
 
+// A fixed value is never a list or an object, since those have cases of their own.
 pub type Template = fixed(Tree) | list(List<Template>) | object(List<Member>) | vary(Variation)
 
 // Each run gets one of the values. Variations with the same link take the same position.
@@ -11,6 +13,38 @@ pub type Member = parameter(key: Text, value: Template) | choice(Choice)
 // Each run gets one alternative's name under the key, and that alternative's members beside it.
 pub data Choice { key: Text, alternatives: List<Alternative> } where alternatives.size > 0
 pub data Alternative { name: Text, members: List<Member> }
+
+// Returns every place that a combination can have, by name.
+pub fn Template.possible_places(self) -> Map<Text, Place> {
+  Map.of(places_inside(self, Place.top()), place => (place.name, place))
+}
+
+fn places_inside(template: Template, place: Place) -> List<Place> {
+  match template {
+    :fixed(_) => []
+    :list(items) => {
+      var found = List<Place>()
+      for index, item in items {
+        found.push(place.item(index))
+        found.append(places_inside(item, place.item(index)))
+      }
+
+      found
+    }
+    :object(members) => members.flat_map(member => places_of_member(member, place))
+    :vary(variation) => variation.values.flat_map(value => places_inside(value, place))
+  }
+}
+
+fn places_of_member(member: Member, parent: Place) -> List<Place> {
+  match member {
+    :parameter(key, value) => [parent.member(key)] + places_inside(value, parent.member(key))
+    :choice(choice) => {
+      brought = choice.alternatives.flat_map(alternative => alternative.members)
+      [parent.member(choice.key)] + brought.flat_map(inner => places_of_member(inner, parent))
+    }
+  }
+}
 
 // Visits the complete settings of every combination. The last variation changes fastest. Linked
 // variations must have equal lengths, and no run may get a key twice.

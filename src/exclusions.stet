@@ -1,0 +1,103 @@
+// The rules under $exclude, which leave combinations out of a study.
+import json { Tree }
+import ./places { Place }
+import ./values { Identity, mistake }
+
+// A rule excludes the runs that meet all of its conditions. Its place is where it was written.
+pub type Rule { pub readonly place: Place, conditions: List<Condition> }
+
+type Condition { parameter: Place, check: Check }
+type Check = one_of(List<Identity>) | none_of(List<Identity>) | compared(Comparison, Bound)
+type Comparison = above | at_least | below | at_most
+type Bound = number(json.Number) | parameter(Place)
+
+pub fn Rule.matches(self, run: Tree) -> Bool { @conditions.all(condition => condition.holds(run)) }
+
+// No condition holds of a parameter that the run doesn't have, and only numbers are compared.
+fn Condition.holds(self, run: Tree) -> Bool {
+  value = @parameter.value_in(run) else return false
+  match @check {
+    :one_of(listed) => listed.has(values.identity(value))
+    :none_of(listed) => not listed.has(values.identity(value))
+    :compared(comparison, bound) => value is :number(number)
+      and bound.number_in(run) is some(limit)
+      and comparison.accepts(values.compare(number, limit))
+  }
+}
+
+fn Bound.number_in(self, run: Tree) -> json.Number? {
+  match self {
+    :number(number) => number
+    :parameter(place) => if place.value_in(run) is some(:number(number)) { number } else { none }
+  }
+}
+
+fn Comparison.accepts(self, order: Int) -> Bool {
+  match self {
+    :above => order > 0
+    :at_least => order >= 0
+    :below => order < 0
+    :at_most => order <= 0
+  }
+}
+
+// The places that some run has, by name.
+type Parameters = Map<Text, Place>
+
+pub fn read_rules(written: Tree, place: Place, parameters: Parameters) -> List<Rule> {
+  :list(items) = written else fail mistake(place, "must be a list of rules")
+  var rules = List<Rule>()
+  for index, item in items { rules.push(read_rule(item, place.item(index), parameters)) }
+  rules
+}
+
+fn read_rule(written: Tree, place: Place, parameters: Parameters) -> Rule {
+  :object(fields) = written else fail mistake(place, "must be an object of conditions")
+  if fields.names.is_empty() { fail mistake(place, "an empty rule would exclude every run") }
+  var conditions = List<Condition>()
+  for index, name in fields.names {
+    parameter = find_parameter(name, place, parameters)
+    for check in read_checks(fields.values[index], place, parameters) {
+      conditions.push(Condition { parameter, check })
+    }
+  }
+
+  Rule { place, conditions }
+}
+
+fn find_parameter(name: Str, place: Place, parameters: Parameters) -> Place {
+  parameters.get(name) else fail mistake(place, "no run has a parameter {json.quote(name)}")
+}
+
+// An object of marks has a check for each. Any other value is one that the parameter has to equal.
+fn read_checks(written: Tree, place: Place, parameters: Parameters) -> List<Check> {
+  if written is :object(fields) and fields.names.any(key => key.starts_with("$")) {
+    var checks = List<Check>()
+    for index, mark in fields.names {
+      checks.push(read_check(mark, fields.values[index], place, parameters))
+    }
+
+    return checks
+  }
+
+  [:one_of([values.identity(written)])]
+}
+
+fn read_check(mark: Str, operand: Tree, place: Place, parameters: Parameters) -> Check {
+  if mark is "$in" | "$not_in" {
+    :list(items) = operand else fail mistake(place, "{mark} needs a list of values")
+    listed = items.map(item => values.identity(item))
+    return if mark == "$in" { :one_of(listed) } else { :none_of(listed) }
+  }
+
+  comparison = Comparison.all.first_where(known => mark == "${known.name}") else {
+    expected = "$in, $not_in, $above, $at_least, $below or $at_most"
+    fail mistake(place, "expected {expected}, but found {json.quote(mark)}")
+  }
+
+  match operand {
+    :number(number) => :compared(comparison, :number(number))
+    :text(name) => :compared(comparison, :parameter(find_parameter(name, place, parameters)))
+    else => fail mistake(place, "{mark} needs a number or a parameter's name")
+  }
+}
