@@ -1,0 +1,110 @@
+// The list of every run that has been given a number.
+import ./values { Identity, Mistake }
+
+pub type Number = Int where it >= 0
+
+pub data Run {
+  number: Number,
+  // The runs that one command adds share a batch. The first is 1.
+  batch: Number,
+  // The run has its number, but its file may not have been written yet.
+  is_pending: Bool,
+  json: Text,
+}
+
+pub type RunList {
+  pub readonly runs: Map<Identity, Run>,
+  pub readonly last_number: Number,
+  pub readonly last_batch: Number,
+}
+  claim every _, run in @runs { run.number <= @last_number }
+  // No two runs share a number.
+  claim every identity, run in @runs {
+    every other_identity, other in @runs {
+      identity == other_identity or run.number != other.number
+    }
+  }
+
+pub fn RunList.new() -> RunList { RunList { runs: Map(), last_number: 0, last_batch: 0 } }
+
+// Every run of `before` is in `after`, with the same number and settings.
+pub spec fn keeps_runs(before: RunList, after: RunList) -> Bool {
+  every identity, run in before.runs {
+    after.runs.get(identity) is some(kept) and kept.number == run.number and kept.json == run.json
+  }
+}
+
+// Adds a run that already has a number. Such runs have to come in the order of their numbers.
+pub fn RunList.restore(edit self, identity: Identity, take run: Run) {
+  require run.number >= @last_number
+  claim keeps_runs(old self, self)
+  claim if succeeds { @runs.get(identity) == old run }
+
+  if run.number == @last_number and not @runs.is_empty() {
+    fail Mistake { message: "run {run.number} is listed twice" }
+  }
+
+  if @runs.get(identity) is some(twin) {
+    fail Mistake { message: "runs {twin.number} and {run.number} have equal settings" }
+  }
+
+  @last_number = run.number
+  @last_batch = max(@last_batch, run.batch)
+  @runs[identity] = run
+}
+
+// Gives the next numbers, in order, to the wanted runs that aren't listed yet.
+pub fn RunList.add_new(edit self, wanted: Map<Identity, Text>) {
+  claim every identity, run in old @runs { @runs.get(identity) == run }
+  claim if max(old @last_number + wanted.size, old @last_batch + 1) <= Int.max_value() { succeeds }
+  claim if succeeds {
+    every identity, _ in wanted { @runs.has(identity) }
+  }
+
+  // Whatever is added was asked for, and gets a number above all earlier ones, with none skipped.
+  claim every identity, run in @runs {
+    (old @runs).has(identity)
+      or (wanted.get(identity) == run.json and run.number > old @last_number and run.is_pending)
+  }
+
+  claim @last_number - old @last_number == @runs.size - (old @runs).size
+
+  earlier_batch = @last_batch
+  for identity, json in wanted {
+    if @runs.has(identity) { continue }
+    @last_batch = next_after(earlier_batch)
+    @last_number = next_after(@last_number)
+    @runs[identity] = Run { number: @last_number, batch: @last_batch, is_pending: true, json }
+  }
+}
+
+fn next_after(number: Number) -> Number {
+  number.checked_add(1) else fail Mistake { message: "there's no number left after {number}" }
+}
+
+// Returns the wanted runs that still need their files.
+pub fn RunList.due(self, wanted: Map<Identity, Text>) -> List<Run> {
+  claim every identity, run in @runs {
+    result.has(run) == (run.is_pending and wanted.has(identity))
+  }
+
+  var due = List<Run>()
+  for identity, run in @runs {
+    if run.is_pending and wanted.has(identity) { due.push(run) }
+  }
+
+  due
+}
+
+// Records that every wanted run has had its file written.
+pub fn RunList.mark_written(edit self, wanted: Map<Identity, Text>) {
+  claim keeps_runs(old self, self)
+  claim every identity, run in @runs {
+    (old @runs).get(identity) is some(before)
+      and run.is_pending == (before.is_pending and not wanted.has(identity))
+  }
+
+  for identity, edit run in @runs {
+    if wanted.has(identity) { run.is_pending = false }
+  }
+}

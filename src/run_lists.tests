@@ -1,0 +1,59 @@
+type Disk = thin | thick | warped | barred | absent
+
+fn wanting(disks: [Disk]) -> Map<Identity, Text> {
+  Map.of(disks, disk => (Identity("{disk.name}"), "{disk.name}"))
+}
+
+fn earlier(number: Number) -> Run { Run { number, batch: 0, is_pending: false, json: "" } }
+
+test "however a study changes, a run's number is its rank of first appearance" (
+  studies: List<List<Disk>>,
+) {
+  var list = RunList.new(), seen = List<Disk>()
+  for disks in studies {
+    seen_before = seen.size
+    for disk in disks { _ = seen.push_unique(disk) }
+
+    list.add_new(wanting(disks))
+    expect list.due(wanting(disks)).map(run => run.json) == wanting(seen[seen_before..]).values()
+    list.mark_written(wanting(disks))
+    expect list.runs.size == seen.size
+    for index, disk in seen {
+      expect list.runs.get(Identity("{disk.name}"))?.number == index + 1
+    }
+  }
+}
+
+test "a gap in the earlier numbers isn't filled" {
+  var list = RunList.new()
+  list.restore(Identity("thin"), earlier(0))
+  list.restore(Identity("thick"), earlier(7))
+  wanted = wanting([:warped, :thin])
+  list.add_new(wanted)
+  expect list.due(wanted) == [Run { number: 8, batch: 1, is_pending: true, json: "warped" }]
+}
+
+test "a run that never got its file is due whenever it's wanted again" {
+  var list = RunList.new()
+  list.add_new(wanting([:thin, :thick]))
+  list.mark_written(wanting([:thick]))
+  expect list.due(wanting([:thick])).is_empty()
+  expect list.due(wanting([:thick, :thin])).map(run => run.number) == [1]
+}
+
+test "a list can't repeat a number or a run, or count past the largest number" {
+  var list = RunList.new()
+  list.restore(Identity("thin"), earlier(1))
+  expect list.restore(Identity("thick"), earlier(1)) fails Mistake {
+    message: "run 1 is listed twice",
+  }
+
+  expect list.restore(Identity("thin"), earlier(2)) fails Mistake {
+    message: "runs 1 and 2 have equal settings",
+  }
+
+  list.restore(Identity("thick"), earlier(Int.max_value()))
+  expect list.add_new(wanting([:warped])) fails Mistake {
+    message: "there's no number left after 9223372036854775807",
+  }
+}
