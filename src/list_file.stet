@@ -1,0 +1,48 @@
+// Reads and writes the list of runs as JSON, with a line for each run.
+import json { Json }
+import ./run_lists { Number, Run, RunList }
+import ./values { Mistake }
+
+data SavedList { runs: List<SavedRun> }
+SavedList is Json { is_saved = true }
+
+// The defaults suit a run that someone lists by hand.
+data SavedRun { number: Number, batch: Number = 0, pending: Bool = false, settings: json.RawJson }
+SavedRun is Json { omits_defaults = true }
+
+pub fn encode(list: RunList) -> Text {
+  lines = list.runs.map((_, run) => "\n  {encode_run(run)}")
+  "\{\"runs\": [{lines.join(",")}\n]}\n"
+}
+
+fn encode_run(run: Run) -> Text {
+  settings = json.RawJson.read_json(run.json) else panic("a run's settings aren't JSON")
+  json.encode(SavedRun { number: run.number, batch: run.batch, pending: run.is_pending, settings })
+}
+
+// Identities aren't saved but worked out again, so the file can be reformatted or written by hand.
+pub fn decode(source: Str) -> RunList {
+  var saved = json.decode_saved<SavedList>(source) catch e { fail values.json_mistake(e) }
+  saved.runs.sort_by(run => run.number)
+  var list = RunList.new()
+  for run in saved.runs {
+    settings = read_settings(run) catch e {
+      fail Mistake { message: "run {run.number}: {e.message}" }
+    }
+
+    list.restore(values.identity(settings), Run {
+      number: run.number,
+      batch: run.batch,
+      is_pending: run.pending,
+      json: settings.json(),
+    })
+  }
+
+  list
+}
+
+fn read_settings(run: SavedRun) -> json.Tree {
+  settings = values.parse(run.settings.text())
+  if settings is not :object(_) { fail Mistake { message: "the settings must be an object" } }
+  settings
+}

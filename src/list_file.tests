@@ -1,0 +1,47 @@
+fn wanting(sources: [Text]) -> Map<values.Identity, Text> {
+  Map.of(sources.map(source => values.parse(source)), run => (values.identity(run), run.json()))
+}
+
+test "a list reads back as it was written" (samples: List<json.Sample>, written: u8) {
+  sources = samples.map(sample => `{"value":` + sample.tree().json() + `}`)
+  var list = RunList.new()
+  list.add_new(wanting(sources))
+  list.mark_written(wanting(sources.first_items(written)))
+  expect decode(encode(list)) == list
+}
+
+test "a list that was written by hand is understood" {
+  var list = decode(
+    `{"runs": [{"number": 9, "settings": {"b": 0.50, "a": 1}}, {"settings": {}, "number": 4}]}`
+  )
+  list.add_new(wanting([`{"a": 1, "b": 0.5}`, `{"a": 2}`]))
+  expect encode(list) == `
+    {"runs": [
+      {"number":4,"settings":{}},
+      {"number":9,"settings":{"a":1,"b":0.50}},
+      {"number":10,"batch":1,"pending":true,"settings":{"a":2}}
+    ]}
+
+    `
+}
+
+test "a list that's cut short is never taken for a shorter one" {
+  source = `{"runs": [{"number": 1, "settings": {}}, {"number": 2, "settings": {"a": 1}}]}`
+  expect decode(source[..each(0..source.size)]) fails Mistake { .. }
+}
+
+test "a list that's unclear is refused" {
+  (second, message) = each(
+    (`{"number": 1, "settings": {"a": 2}}`, "run 1 is listed twice"),
+    (`{"number": 2, "settings": {"a": 1.0}}`, "runs 1 and 2 have equal settings"),
+    (`{"number": 2, "settings": {"a": 2, "a": 3}}`, "run 2: a: this key is written twice"),
+    (`{"number": 2, "settings": 5}`, "run 2: the settings must be an object"),
+    (`{"number": -2, "settings": {}}`, `"runs[1].number": must be at least 0`),
+    (
+      `{"number": 2, "settings": {}, "note": ""}`,
+      `"runs[1].note": isn't known to this version of the program, so a newer one may have saved it`,
+    ),
+  )
+  source = `{"runs": [{"number": 1, "settings": {"a": 1}}, ` + second + `]}`
+  expect (encode(decode(source)) catch e { e.message }) == message
+}
