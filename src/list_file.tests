@@ -1,6 +1,4 @@
-fn wanting(sources: [Text]) -> Map<values.Identity, Text> {
-  Map.of(sources.map(source => values.parse(source)), run => (values.identity(run), run.json()))
-}
+import ./helpers { wanting }
 
 test "a list reads back as it was written" (samples: List<json.Sample>, written: u8) {
   sources = samples.map(sample => `{"value":` + sample.tree().json() + `}`)

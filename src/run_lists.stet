@@ -108,3 +108,5 @@ pub fn RunList.mark_written(edit self, wanted: Map<Identity, Text>) {
     if wanted.has(identity) { run.is_pending = false }
   }
 }
+
+pub fn file_name(number: Number) -> Text { "run-{number.zero_pad(4)}.json" }

@@ -1,0 +1,6 @@
+import ./values { Identity }
+
+// The runs that a study would ask for, if it expanded to these JSON texts.
+pub fn wanting(sources: [Text]) -> Map<Identity, Text> {
+  Map.of(sources.map(source => values.parse(source)), run => (values.identity(run), run.json()))
+}

@@ -1,0 +1,115 @@
+// The table of what distinguishes each run from the others.
+import csv
+import json { Tree }
+import unicode
+import ./places { Place }
+import ./run_lists { Run, RunList, file_name }
+import ./values { Identity }
+
+// A row for each run in the list, and a column for each parameter on which some two of them differ.
+pub type Table { rows: List<Row>, columns: List<Column> }
+
+type Row { number: run_lists.Number, batch: Int, is_wanted: Bool }
+
+type Column {
+  name: Text,
+  // Each distinct value as it was first spelled, so that equal values look the same.
+  spellings: List<Text> = [],
+  positions: Map<Identity, Size> = Map(),
+  // Each row's position in `spellings`, or none if its run doesn't have this parameter.
+  cells: List<Size?>,
+}
+
+pub fn Table.new(list: RunList, wanted: Map<Identity, Text>) -> Table {
+  var rows = List<Row>(), columns = Map<Text, Column>()
+  for identity, run in list.runs {
+    settings = Tree.read_json(run.json) else panic("a run's settings aren't JSON")
+    for_each_leaf(settings, Place.top(), (place, value) => {
+      edit column = columns.get_or_insert_by(place.name, () => Column {
+        name: place.name,
+        cells: List.filled(list.runs.size, none),
+      })
+
+      column.set(rows.size, value)
+    })
+
+    rows.push(Row { number: run.number, batch: run.batch, is_wanted: wanted.has(identity) })
+  }
+
+  Table {
+    rows,
+    columns: columns.values()
+      .filter(column => column.varies())
+      .sorted_by(column => column.name[..]),
+  }
+}
+
+// Visits each value below the top that has no others inside it, including an empty list or object.
+fn for_each_leaf(value: Tree, place: Place, visit: fn(Place, Tree)) {
+  match value {
+    :list(items) if not items.is_empty() => for index, item in items {
+      for_each_leaf(item, place.item(index), visit)
+    }
+    :object(fields) if not fields.names.is_empty() => for index, key in fields.names {
+      for_each_leaf(fields.values[index], place.member(key), visit)
+    }
+    else => if not place.name.is_empty() { visit(place, value) }
+  }
+}
+
+fn Column.set(edit self, row: Size, value: Tree) {
+  position = @positions.get_or_insert(values.identity(value), @spellings.size)
+  if position == @spellings.size { @spellings.push(spell(value)) }
+  @cells[row] = position
+}
+
+fn Column.varies(self) -> Bool { @cells.any(cell => cell != @cells[0]) }
+
+fn Column.text_at(self, row: Size) -> Text {
+  if @cells[row] is some(position) { @spellings[position] } else { "" }
+}
+
+// Writes a value as JSON, but leaves the quotes off a word that can't be taken for anything else.
+fn spell(value: Tree) -> Text {
+  if value is :text(text) and is_plain_word(text) { text } else { value.json() }
+}
+
+fn is_plain_word(text: Str) -> Bool {
+  text.get(0) is some(first)
+    and first.is_letter()
+    and text.bytes.all(byte => byte is '!'..='~')
+    and text is not "true" | "false" | "null"
+}
+
+const own_headings: List<Text> = ["run", "file", "batch", "in_study"]
+
+// No place's name starts with a dot, so one sets a parameter apart from the table's own columns.
+fn Table.headings(self) -> List<Text> {
+  @columns.map(column => if own_headings.has(column.name) { ".{column.name}" } else { column.name })
+}
+
+fn Table.cells(self, row: Size) -> List<Text> { @columns.map(column => column.text_at(row)) }
+
+pub fn Table.csv(self) -> Text {
+  var output = ""
+  csv.add_exact_row(edit output, own_headings + @headings(), ',', :lf)
+  for index, row in @rows {
+    in_study = if row.is_wanted { "yes" } else { "no" }
+    own: List<Text> = ["{row.number}", file_name(row.number), "{row.batch}", in_study]
+    csv.add_exact_row(edit output, own + @cells(index), ',', :lf)
+  }
+
+  output
+}
+
+// Lays out the rows of these runs for a terminal.
+pub fn Table.excerpt(self, runs: [Run]) -> Text {
+  if runs.is_empty() { return "" }
+  numbers = Set.of(runs.map(run => run.number))
+  var lines: List<List<Text>> = [["file"] + @headings()]
+  for index, row in @rows {
+    if numbers.has(row.number) { lines.push([file_name(row.number)] + @cells(index)) }
+  }
+
+  unicode.format_table(lines, [])
+}
