@@ -1,0 +1,127 @@
+// These tests run the real main on a simulated machine.
+import json
+import server/scenarios {
+  CommandResult, check_concurrent, power_loss, read_file, remove_file, run_command, write_file,
+}
+
+with scenarios
+
+fn with_tool(scene: fn()) {
+  scenarios.run(main, autostart: false, () => {
+    write_file("small", `{"steps": 1.0, "mass": {"$vary": [1, 2]}}`)
+    write_file("grown", `{"mass": {"$vary": [3, 2.00, 4, 10e-1]}, "steps": 1}`)
+    write_file("other", `{"mass": {"$vary": [5, 4]}, "steps": 1}`)
+    scene()
+  })
+}
+
+fn sweep(arguments: Str) { expect run_command(arguments).exit_code == 0 }
+
+fn run_file(number: Size) -> Text? { read_file("out/{run_lists.file_name(number)}") }
+
+test "a study grows, and only its new runs are written" {
+  with_tool(() => {
+    expect run_command("small out") == CommandResult {
+      stdout: "file           mass\nrun-0001.json  1\nrun-0002.json  2\n",
+      stderr: "2 runs: 2 new, 0 earlier\n",
+    }
+
+    expect run_file(1) == "\{\n  \"mass\": 1,\n  \"steps\": 1.0\n}\n"
+
+    remove_file("out/run-0001.json")
+    write_file("out/run-0002.json", "edited")
+    expect run_command("grown out") == CommandResult {
+      stdout: "file           mass\nrun-0003.json  3\nrun-0004.json  4\n",
+      stderr: "4 runs: 2 new, 2 earlier\n",
+    }
+
+    expect run_file(1) is none and run_file(2) == "edited"
+  })
+}
+
+test "a run that leaves the study keeps its row, and gets its number back" {
+  with_tool(() => {
+    sweep("small out")
+    sweep("other out")
+    expect run_command("small out") == CommandResult { stderr: "2 runs: 0 new, 2 earlier\n" }
+    expect read_file("out/runs.csv") == """
+      run,file,batch,in_study,mass
+      1,run-0001.json,1,yes,1
+      2,run-0002.json,1,yes,2
+      3,run-0003.json,2,no,5
+      4,run-0004.json,2,no,4
+
+      """
+  })
+}
+
+test "exclusions and duplicates use no numbers, and are reported" {
+  with_tool(() => {
+    write_file("in", `{"a": {"$vary": [1, 2, 2.0, 3]}, "$exclude": [{"a": 1}, {"a": 9}]}`)
+    expect run_command("in out") == CommandResult {
+      stdout: "file           a\nrun-0001.json  2\nrun-0002.json  3\n",
+      stderr: "sweep: warning: $exclude[1] matches no run\n"
+        + "2 runs: 2 new, 0 earlier; 1 excluded; 1 duplicate merged\n",
+    }
+  })
+}
+
+test "a study may have every run excluded" {
+  with_tool(() => {
+    write_file("in", `{"a": 1, "$exclude": [{"a": 1}]}`)
+    expect run_command("in out")
+      == CommandResult { stderr: "0 runs: 0 new, 0 earlier; 1 excluded\n" }
+    sweep("small out")
+  })
+}
+
+fn refused(message: Str) -> CommandResult {
+  CommandResult { exit_code: 1, stderr: "sweep: {message}\n" }
+}
+
+test "each kind of failure has its exit code, and writes nothing" {
+  with_tool(() => {
+    write_file("in", `{"a": {"$vary": [1, 2], "$link": "x"}, "b": {"$vary": [1], "$link": "x"}}`)
+    expect run_command("in out")
+      == refused(`in: lists with the link "x" must have equal lengths, but a has 2 and b has 1`)
+    expect run_command("small").exit_code == 2
+    expect run_command("absent out")
+      == CommandResult { exit_code: 3, stderr: "sweep: absent: no such file or folder\n" }
+    expect read_file("out/runs.json") is none
+
+    write_file("out/runs.json", "")
+    expect run_command("small out") == refused("out/runs.json: must be JSON, but is empty")
+    expect read_file("out/runs.json") == "" and run_file(1) is none
+  })
+}
+
+test "two commands at once act as if one ran after the other" {
+  with_tool(() => check_concurrent("grown out", "other out"))
+}
+
+test "whatever interrupts a command, each run ends up with one number and one file" {
+  set_time_limit(120s)
+  with_tool(() => {
+    if each(true, false) { sweep("small out") }
+    _ = simulate(() => run_command("grown out"))
+    survivors = List.filled_by(5, index => run_file(index + 1))
+
+    // The study may well change before the interrupted one is tried again.
+    sweep("other out")
+    sweep("grown out")
+    power_loss()
+
+    listed = json.parse(read_file("out/runs.json") else "")
+    expect listed.at("runs").items().count() == 5 and run_file(6) is none
+    var masses = List<F64>()
+    for index, entry in listed.at("runs").items().list() {
+      written = run_file(index + 1) else ""
+      expect survivors[index] is none or survivors[index] == written
+      expect entry.at("number").int() == index + 1 and not entry.at("pending").has_value()
+      expect json.equals(written, entry.at("settings").json())
+      masses.push(entry.at("settings").at("mass").float())
+    }
+
+    expect masses.sorted_by(mass => mass) == [1.0, 2.0, 3.0, 4.0, 5.0]
+  })
+}
