@@ -4,9 +4,14 @@ import io
 import json
 import ./list_file
 import ./run_lists { Run, RunList, file_name }
+import ./tables
+import ./values { Mistake }
 
 pub const list_name = "runs.json"
-pub const table_name = "runs.csv"
+const table_name = "runs.csv"
+
+// A file in the folder doesn't agree with the list of runs.
+pub data Conflict { name: Text, message: Text }
 
 pub fn load_list(folder: io.Folder) -> RunList {
   source = folder.read_text(list_name) catch io.Error { reason: :missing, .. } {
@@ -14,6 +19,43 @@ pub fn load_list(folder: io.Folder) -> RunList {
   }
 
   list_file.decode(source)
+}
+
+// If the list was lost, or an older copy has replaced it, going on would give out numbers again.
+pub fn check_list_is_current(folder: io.Folder, list: RunList) {
+  advice = "so restore the latest {list_name}, or move this file away"
+  for name in folder.list_names() {
+    number = run_lists.number_of_file(name) else continue
+    if number > list.last_number {
+      fail Conflict { name, message: "this run isn't in the list, {advice}" }
+    }
+  }
+
+  // The table remembers the numbers even if the run files have been moved.
+  saved = folder.read(table_name) catch io.Error { reason: :missing, .. } { return }
+  last_number = tables.last_number_in(saved.utf8_lossy())
+    else fail Conflict { name: table_name, message: "this isn't sweep's table, so move it away" }
+
+  if last_number > list.last_number {
+    fail Conflict { name: table_name, message: "run {last_number} isn't in the list, {advice}" }
+  }
+}
+
+// A run that's due may already have its file, from an interrupted command, but not some other file.
+pub fn check_names_are_free(folder: io.Folder, due: [Run]) {
+  for run in due {
+    name = file_name(run.number)
+    found = folder.read(name) catch io.Error { reason: :missing, .. } { continue }
+    if not has_settings(found, run) {
+      fail Conflict { name, message: "this isn't run {run.number}'s file, so move it away" }
+    }
+  }
+}
+
+fn has_settings(contents: [u8], run: Run) -> Bool {
+  source = contents.utf8() else return false
+  found = values.parse(source) catch Mistake(_) { return false }
+  values.identity(found) == values.identity(run.settings())
 }
 
 pub fn save_list(folder: io.Folder, list: RunList) {

@@ -17,16 +17,14 @@ data Options {
 
 Options is cli.Cli { settings as "SETTINGS", folder as "FOLDER" }
 
-// The user has to correct this file before the command can go on.
-type Refusal { file: Text, message: Text }
+// A mistake in the settings. Any other that reaches main is in the list of runs.
+type BadSettings { message: Text }
 
 type Outcome { new_runs: List<Run>, differences: Table }
 
 fn read_study(file: cli.File) -> Study {
   source = io.read_text(file.path())
-  settings = settings_file.parse(source) catch e {
-    fail Refusal { file: file.text(), message: e.message }
-  }
+  settings = settings_file.parse(source) catch e { fail BadSettings { message: e.message } }
 
   studies.expand(settings)
 }
@@ -43,8 +41,10 @@ fn update_folder(path: Path, study: Study) -> Outcome {
   folder = io.Folder.open_or_create(path)
   _lock = folder.lock()
   var list = folders.load_list(folder)
+  folders.check_list_is_current(folder, list)
   list.add_new(study.runs)
   outcome = Outcome { new_runs: list.due(study.runs), differences: Table(list, study.runs) }
+  folders.check_names_are_free(folder, outcome.new_runs)
 
   folders.save_list(folder, list)
   folders.write_runs(folder, outcome.new_runs)
@@ -70,10 +70,7 @@ fn run(options: Options) {
     io.print_error("sweep: warning: {rule.place.name} matches no run")
   }
 
-  outcome = update_folder(options.folder.path(), study) catch Mistake(e) {
-    fail Refusal { file: "{options.folder.text()}/{folders.list_name}", message: e.message }
-  }
-
+  outcome = update_folder(options.folder.path(), study)
   io.with_stdout(add => add(outcome.differences.excerpt(outcome.new_runs)))
   io.print_error(summary(study, outcome.new_runs.size))
 }
@@ -85,8 +82,11 @@ fn report(exit_code: u8, message: Str) -> u8 {
 fn main() -> u8 {
   options = cli.read<Options>("sweep") catch e { return cli.report(e) }
   run(options) catch e {
+    folder = options.folder.text().trim_suffix("/")
     return match e {
-      Refusal(refusal) => report(1, "{refusal.file}: {refusal.message}")
+      BadSettings(bad) => report(1, "{options.settings.text()}: {bad.message}")
+      folders.Conflict(conflict) => report(1, "{folder}/{conflict.name}: {conflict.message}")
+      Mistake(mistake) => report(1, "{folder}/{folders.list_name}: {mistake.message}")
       io.Error(error) => report(3, "{error.unquoted()}")
     }
   }

@@ -95,6 +95,52 @@ test "each kind of failure has its exit code, and writes nothing" {
   })
 }
 
+test "a list that's lost or out of date doesn't lead to numbers being used again" {
+  with_tool(() => {
+    sweep("small out")
+    older = read_file("out/runs.json") else ""
+    sweep("grown out")
+    if each(true, false) {
+      write_file("out/runs.json", older)
+    } else {
+      remove_file("out/runs.json")
+    }
+
+    advice = "isn't in the list, so restore the latest runs.json, or move this file away"
+    for number in 1..=3 { remove_file("out/run-000{number}.json") }
+    expect run_command("other out") == refused("out/run-0004.json: this run {advice}")
+    remove_file("out/run-0004.json")
+    expect run_command("other out") == refused("out/runs.csv: run 4 {advice}")
+    expect run_file(1) is none and run_file(3) is none
+  })
+}
+
+test "someone else's runs.csv is left alone" {
+  with_tool(() => {
+    write_file("out/runs.csv", "my notes")
+    expect run_command("small out/")
+      == refused("out/runs.csv: this isn't sweep's table, so move it away")
+    expect read_file("out/runs.csv") == "my notes" and read_file("out/runs.json") is none
+  })
+}
+
+test "a pending run accepts only a file with its own values" {
+  with_tool(() => {
+    write_file(
+      "out/runs.json",
+      `{"runs": [{"number": 7, "pending": true, "settings": {"mass": 2, "steps": 1}}]}`,
+    )
+    write_file("out/run-0007.json", each(`{"mass": 9, "steps": 1}`, "notes"))
+    expect run_command("small out")
+      == refused("out/run-0007.json: this isn't run 7's file, so move it away")
+
+    write_file("out/run-0007.json", `{"steps": 1, "mass": 2.0}`)
+    expect run_command("small out").stdout
+      == "file           mass\nrun-0007.json  2\nrun-0008.json  1\n"
+    expect run_file(7) == `{"steps": 1, "mass": 2.0}`
+  })
+}
+
 test "two commands at once act as if one ran after the other" {
   with_tool(() => check_concurrent("grown out", "other out"))
 }

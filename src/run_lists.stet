@@ -1,4 +1,5 @@
 // The list of every run that has been given a number.
+import json { Tree }
 import ./values { Identity, Mistake }
 
 pub type Number = Int where it >= 0
@@ -10,6 +11,10 @@ pub data Run {
   // The run has its number, but its file may not have been written yet.
   is_pending: Bool,
   json: Text,
+}
+
+pub fn Run.settings(self) -> Tree {
+  Tree.read_json(@json) else panic("a run's settings aren't JSON")
 }
 
 pub type RunList {
@@ -70,11 +75,16 @@ pub fn RunList.add_new(edit self, wanted: Map<Identity, Text>) {
   claim @last_number - old @last_number == @runs.size - (old @runs).size
 
   earlier_batch = @last_batch
-  for identity, json in wanted {
+  for identity, spelled in wanted {
     if @runs.has(identity) { continue }
     @last_batch = next_after(earlier_batch)
     @last_number = next_after(@last_number)
-    @runs[identity] = Run { number: @last_number, batch: @last_batch, is_pending: true, json }
+    @runs[identity] = Run {
+      number: @last_number,
+      batch: @last_batch,
+      is_pending: true,
+      json: spelled,
+    }
   }
 }
 
@@ -110,3 +120,8 @@ pub fn RunList.mark_written(edit self, wanted: Map<Identity, Text>) {
 }
 
 pub fn file_name(number: Number) -> Text { "run-{number.zero_pad(4)}.json" }
+
+pub fn number_of_file(name: Str) -> Number? {
+  number = try Number.of(try name.trim_prefix("run-").trim_suffix(".json").to_int())
+  if file_name(number) == name { number } else { none }
+}

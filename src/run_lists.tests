@@ -57,3 +57,9 @@ test "a list can't repeat a number or a run, or count past the largest number" {
     message: "there's no number left after 9223372036854775807",
   }
 }
+
+test "a run's file is known by its name" (number: Number) {
+  expect number_of_file(file_name(number)) == number
+  expect number_of_file("{file_name(number)}.log") is none
+  expect number_of_file("{number}") is none
+}

@@ -23,8 +23,7 @@ type Column {
 pub fn Table.new(list: RunList, wanted: Map<Identity, Text>) -> Table {
   var rows = List<Row>(), columns = Map<Text, Column>()
   for identity, run in list.runs {
-    settings = Tree.read_json(run.json) else panic("a run's settings aren't JSON")
-    for_each_leaf(settings, Place.top(), (place, value) => {
+    for_each_leaf(run.settings(), Place.top(), (place, value) => {
       edit column = columns.get_or_insert_by(place.name, () => Column {
         name: place.name,
         cells: List.filled(list.runs.size, none),
@@ -100,6 +99,17 @@ pub fn Table.csv(self) -> Text {
   }
 
   output
+}
+
+// Returns the highest run number in a saved table, or none if the text isn't such a table.
+pub fn last_number_in(saved: Str) -> Int? {
+  lines = saved.trim_prefix("\u{feff}").lines()
+  if not (try lines.first()).starts_with(own_headings.join(",")) { return none }
+
+  // Each row is one line, since line breaks are escaped in names and values.
+  var highest = 0
+  for line in lines[1..] { highest = max(highest, try line.cut(',').0.to_int()) }
+  highest
 }
 
 // Lays out the rows of these runs for a terminal.
