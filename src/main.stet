@@ -1,9 +1,9 @@
-// sweep SETTINGS FOLDER
+// sweep [--dry-run] SETTINGS FOLDER
 import cli
 import io
 import system
 import ./folders
-import ./run_lists { Run, keeps_runs }
+import ./run_lists { Run, RunList, keeps_runs }
 import ./settings as settings_file
 import ./studies { Study }
 import ./tables { Table }
@@ -13,14 +13,17 @@ import ./values { Mistake }
 data Options {
   settings: cli.File,  // JSON, with $vary, $link, $choose and $exclude marks
   folder: cli.File,    // holds the run files, their list (runs.json) and their table (runs.csv)
+  dry_run: Bool,       // show the new runs, and write nothing
 }
 
-Options is cli.Cli { settings as "SETTINGS", folder as "FOLDER" }
+Options is cli.Cli {
+  settings as "SETTINGS", folder as "FOLDER", dry_run as "-n --dry-run"
+}
 
 // A mistake in the settings. Any other that reaches main is in the list of runs.
 type BadSettings { message: Text }
 
-type Outcome { new_runs: List<Run>, differences: Table }
+type Plan { list: RunList, new_runs: List<Run>, differences: Table }
 
 fn read_study(file: cli.File) -> Study {
   source = io.read_text(file.path())
@@ -29,33 +32,65 @@ fn read_study(file: cli.File) -> Study {
   studies.expand(settings)
 }
 
-fn update_folder(path: Path, study: Study) -> Outcome {
+fn make_plan(take list: RunList, study: Study) -> Plan {
+  claim if succeeds { keeps_runs(old list, result.list) }
+  claim if succeeds {
+    every run in result.new_runs {
+      result.list.lists(run) and not (old list).has_written(run.number)
+    }
+  }
+
+  list.add_new(study.runs)
+  Plan { new_runs: list.due(study.runs), differences: Table(list, study.runs), list }
+}
+
+fn plan_for_folder(folder: io.Folder, study: Study) -> Plan {
+  list = folders.load_list(folder)
+  folders.check_list_is_current(folder, list)
+  plan = make_plan(list, study)
+  folders.check_names_are_free(folder, plan.new_runs)
+  plan
+}
+
+fn preview_folder(path: Path, study: Study) -> Plan {
+  folder = io.Folder.open_to_read(path) catch io.Error { reason: :missing, .. } {
+    return make_plan(RunList.new(), study)
+  }
+
+  _lock = folder.lock(shared: true)
+  plan_for_folder(folder, study)
+}
+
+fn update_folder(path: Path, study: Study) -> Plan {
   // Whenever the list is saved, it has every earlier run, with its number.
   claim before folders.save_list(_, now) {
     last folders.load_list returned was and keeps_runs(was, now)
   }
 
   // Numbers are saved before any file has one, so that a crash can't free a number that's in use.
-  claim before folders.write_runs(_, _) { folders.save_list returned _ }
+  claim before folders.write_runs(_, runs) {
+    last folders.save_list(_, saved) returned _ and every run in runs { saved.lists(run) }
+  }
+
+  // A run that has had its file never gets another, which would have it simulated twice.
+  claim before folders.write_runs(_, runs) {
+    last folders.load_list returned was and every run in runs { not was.has_written(run.number) }
+  }
 
   folder = io.Folder.open_or_create(path)
   _lock = folder.lock()
-  var list = folders.load_list(folder)
-  folders.check_list_is_current(folder, list)
-  list.add_new(study.runs)
-  outcome = Outcome { new_runs: list.due(study.runs), differences: Table(list, study.runs) }
-  folders.check_names_are_free(folder, outcome.new_runs)
-
-  folders.save_list(folder, list)
-  folders.write_runs(folder, outcome.new_runs)
-  folders.save_table(folder, outcome.differences.csv())
-  list.mark_written(study.runs)
-  folders.save_list(folder, list)
-  outcome
+  var plan = plan_for_folder(folder, study)
+  folders.save_list(folder, plan.list)
+  folders.write_runs(folder, plan.new_runs)
+  folders.save_table(folder, plan.differences.csv())
+  plan.list.mark_written(study.runs)
+  folders.save_list(folder, plan.list)
+  plan
 }
 
 fn summary(study: Study, new_count: Int) -> Text {
-  var text = "{study.runs.size.with_noun("run", "runs")}: {new_count} new, {study.runs.size - new_count} earlier"
+  total = study.runs.size
+  var text = "{total.with_noun("run", "runs")}: {new_count} new, {total - new_count} earlier"
   if study.excluded_count > 0 { text.add("; {study.excluded_count} excluded") }
   if study.duplicate_count > 0 {
     text.add("; {study.duplicate_count.with_noun("duplicate", "duplicates")} merged")
@@ -64,15 +99,20 @@ fn summary(study: Study, new_count: Int) -> Text {
   text
 }
 
-fn run(options: Options) {
+fn execute(options: Options) {
+  claim if options.dry_run { update_folder never called }
+  claim never uses files except [files.read, io.Folder.lock, update_folder]
+
   study = read_study(options.settings)
   for rule in study.idle_rules {
     io.print_error("sweep: warning: {rule.place.name} matches no run")
   }
 
-  outcome = update_folder(options.folder.path(), study)
-  io.with_stdout(add => add(outcome.differences.excerpt(outcome.new_runs)))
-  io.print_error(summary(study, outcome.new_runs.size))
+  path = options.folder.path()
+  plan = if options.dry_run { preview_folder(path, study) } else { update_folder(path, study) }
+  io.with_stdout(add => add(plan.differences.excerpt(plan.new_runs)))
+  suffix = if options.dry_run { " (dry run: nothing was written)" } else { "" }
+  io.print_error(summary(study, plan.new_runs.size) + suffix)
 }
 
 fn report(exit_code: u8, message: Str) -> u8 {
@@ -81,7 +121,7 @@ fn report(exit_code: u8, message: Str) -> u8 {
 
 fn main() -> u8 {
   options = cli.read<Options>("sweep") catch e { return cli.report(e) }
-  run(options) catch e {
+  execute(options) catch e {
     folder = options.folder.text().trim_suffix("/")
     return match e {
       BadSettings(bad) => report(1, "{options.settings.text()}: {bad.message}")

@@ -55,6 +55,21 @@ test "a run that leaves the study keeps its row, and gets its number back" {
   })
 }
 
+test "a dry run shows what a real one does, and writes nothing" {
+  with_tool(() => {
+    if each(true, false) { sweep("small out") }
+    before = (read_file("out/runs.json"), read_file("out/runs.csv"))
+    preview = run_command("--dry-run grown out")
+    expect (read_file("out/runs.json"), read_file("out/runs.csv")) == before and run_file(3) is none
+
+    real = run_command("grown out")
+    expect preview == CommandResult {
+      stdout: real.stdout,
+      stderr: "{real.stderr.trim()} (dry run: nothing was written)\n",
+    }
+  })
+}
+
 test "exclusions and duplicates use no numbers, and are reported" {
   with_tool(() => {
     write_file("in", `{"a": {"$vary": [1, 2, 2.0, 3]}, "$exclude": [{"a": 1}, {"a": 9}]}`)
@@ -142,7 +157,9 @@ test "a pending run accepts only a file with its own values" {
 }
 
 test "two commands at once act as if one ran after the other" {
-  with_tool(() => check_concurrent("grown out", "other out"))
+  with_tool(
+    () => check_concurrent(each("grown out", "-n grown out"), each("other out", "-n other out"))
+  )
 }
 
 test "whatever interrupts a command, each run ends up with one number and one file" {

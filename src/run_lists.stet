@@ -32,6 +32,14 @@ pub type RunList {
 
 pub fn RunList.new() -> RunList { RunList { runs: Map(), last_number: 0, last_batch: 0 } }
 
+pub spec fn RunList.lists(self, run: Run) -> Bool {
+  any _, listed in @runs { listed == run }
+}
+
+pub spec fn RunList.has_written(self, number: Number) -> Bool {
+  any _, run in @runs { run.number == number and not run.is_pending }
+}
+
 // Every run of `before` is in `after`, with the same number and settings.
 pub spec fn keeps_runs(before: RunList, after: RunList) -> Bool {
   every identity, run in before.runs {
@@ -94,6 +102,7 @@ fn next_after(number: Number) -> Number {
 
 // Returns the wanted runs that still need their files.
 pub fn RunList.due(self, wanted: Map<Identity, Text>) -> List<Run> {
+  claim every run in result { run.is_pending and @lists(run) }
   claim every identity, run in @runs {
     result.has(run) == (run.is_pending and wanted.has(identity))
   }
