@@ -28,6 +28,12 @@ pub fn parse(source: Str) -> Tree {
   // Repeated keys are refused below, where the message can say which one it is.
   options = json.Options { allow_comments: true, allow_duplicates: true }
   doc = json.parse_with(source, options) catch e { fail json_mistake(e) }
+
+  // Each such half would become U+FFFD, and so two different strings or keys could look equal.
+  if json.has_lone_surrogate(doc.json()) {
+    fail Mistake { message: "a string or a key has half of a surrogate pair" }
+  }
+
   check_comparable(doc.root(), Place.top())
   var value = doc.tree() catch e { fail json_mistake(e) }
   value.sort()
@@ -42,9 +48,6 @@ fn check_comparable(node: json.Node, place: Place) {
     :number(digits) => {
       number = json.Number.of(digits) else panic("the parser accepted an invalid number")
       if number.compare(number) is none { fail mistake(place, "the exponent is too long") }
-    }
-    :text(_) => if json.has_lone_surrogate(node.json()) {
-      fail mistake(place, "the string has half of a surrogate pair")
     }
     :list(items) => for index, item in items.list() { check_comparable(item, place.item(index)) }
     :object(members) => {

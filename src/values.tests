@@ -49,8 +49,8 @@ test "text that's broken or ambiguous is refused" {
     message: "a.b: this key is written twice",
   }
 
-  expect parse(`["\ud83d"]`) fails Mistake {
-    message: "[0]: the string has half of a surrogate pair",
+  expect parse(each(`["\ud83d"]`, `{"a": {"\ud83d": 1}}`)) fails Mistake {
+    message: "a string or a key has half of a surrogate pair",
   }
 
   expect parse(`{"a": 1e1234567890123456}`) fails Mistake { message: "a: the exponent is too long" }
