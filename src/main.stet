@@ -90,8 +90,9 @@ fn update_folder(path: Path, study: Study) -> Plan {
 
 fn summary(study: Study, new_count: Int) -> Text {
   total = study.runs.size
-  var text = "{total.with_noun("run", "runs")}: {new_count} new, {total - new_count} earlier"
-  if study.excluded_count > 0 { text.add("; {study.excluded_count} excluded") }
+  var text = total.with_noun("run", "runs")
+  text.add(": {new_count.with_commas()} new, {(total - new_count).with_commas()} earlier")
+  if study.excluded_count > 0 { text.add("; {study.excluded_count.with_commas()} excluded") }
   if study.duplicate_count > 0 {
     text.add("; {study.duplicate_count.with_noun("duplicate", "duplicates")} merged")
   }

@@ -1,0 +1,20 @@
+#!/bin/sh
+# Runs large studies through the built program, $PROGRAM. It runs in an empty folder.
+set -e
+
+vary() { echo '{"$vary": ['"$(seq -s, "$1")"']}'; }
+study() { echo "{\"angle\": $(vary 20), \"mass\": $(vary 50), \"speed\": $(vary "$1")}"; }
+
+study 20 > study.json
+"$PROGRAM" study.json runs > printed
+study 21 > study.json
+"$PROGRAM" study.json runs > printed 2> summary
+echo '21,000 runs: 1,000 new, 20,000 earlier' | diff - summary
+test "$(ls runs | grep -c '^run-')" -eq 21000
+test "$(cut -d, -f5- runs/runs.csv | sort -u | wc -l)" -eq 21001
+
+# If unchosen alternatives were expanded and then merged, this would take 10^100 steps.
+models=$(for model in $(seq 100); do echo "\"m$model\": {\"scale\": $(vary 10)},"; done)
+echo '{"model": {"$choose": {'"$models"'}}}' > models.json
+"$PROGRAM" models.json models > printed 2> summary
+echo '1,000 runs: 1,000 new, 0 earlier' | diff - summary

@@ -1,0 +1,36 @@
+#!/bin/sh
+# Grows a small study with the built program, $PROGRAM. It runs in an empty folder.
+set -e
+
+echo '{"steps": 1, "mass": {"$vary": [0.5, 2]}}' > study.json
+"$PROGRAM" --dry-run study.json runs
+test ! -e runs
+"$PROGRAM" study.json runs
+
+echo '{"mass": {"$vary": [3, 5e-1]}, "steps": 1.0}' > study.json
+"$PROGRAM" study.json runs > printed
+diff - printed <<END
+file           mass
+run-0003.json  3
+END
+diff - runs/runs.csv <<END
+run,file,batch,in_study,mass
+1,run-0001.json,1,yes,0.5
+2,run-0002.json,1,no,2
+3,run-0003.json,2,yes,3
+END
+
+# Commands that run at once don't share a number, or write a run twice.
+for mass in 4 5 6 7; do
+  echo '{"steps": 1, "mass": {"$vary": [8, '$mass']}}' > "study-$mass.json"
+  "$PROGRAM" "study-$mass.json" runs > "printed-$mass" &
+done
+wait
+test "$(cat printed-* | grep -c '^run-')" -eq 5
+test "$(cat runs/run-*.json | grep mass | sort -u | wc -l)" -eq 8
+test ! -e runs/run-0009.json
+
+echo '{"mass": {"$vary": []}}' > study.json
+code=0
+"$PROGRAM" study.json runs || code=$?
+test "$code" -eq 1
