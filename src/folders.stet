@@ -67,6 +67,7 @@ pub fn save_table(folder: io.Folder, csv: Str) { folder.save(table_name, csv) }
 pub fn write_runs(folder: io.Folder, runs: [Run]) {
   // A run file never replaces anything.
   claim before file_changes.SaveBatch.stage(_, _, _, options, _) { options.overwrite is :nothing }
+  claim never uses files except [files.read, file_changes.save_many, file_changes.SaveBatch.stage]
 
   only_new = file_changes.SaveOptions { mode: 0o666, overwrite: :nothing }
   file_changes.save_many((edit batch) => {

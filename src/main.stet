@@ -77,6 +77,15 @@ fn update_folder(path: Path, study: Study) -> Plan {
     last folders.load_list returned was and every run in runs { not was.has_written(run.number) }
   }
 
+  claim never uses files except [
+    files.read,
+    io.Folder.open_or_create,
+    io.Folder.lock,
+    folders.save_list,
+    folders.save_table,
+    folders.write_runs,
+  ]
+
   folder = io.Folder.open_or_create(path)
   _lock = folder.lock()
   var plan = plan_for_folder(folder, study)
