@@ -67,3 +67,79 @@ test "runs that look alike get different rows" {
 test "any different runs get different rows" (samples: List<json.Sample>) {
   expect has_distinct_rows(samples.map(sample => `{"a":` + sample.tree().json() + `}`))
 }
+
+// How a value is written, how its cell shows it, and a number that equal values share.
+table Sample | source: Str | cell: Str  | value: Int {
+  sun        | "1.989e30"  | "1.989e30" | 0
+  sun_again  | "1989E+27"  | "1989E+27" | 0
+  step       | "0.000125"  | "0.000125" | 1
+  step_again | "1.25e-4"   | "1.25e-4"  | 1
+  word       | `"thin"`    | "thin"     | 2
+  phrase     | `"a, b"`    | `"a, b"`   | 3
+  null_word  | `"null"`    | `"null"`   | 4
+  null       | "null"      | "null"     | 5
+  empty_list | "[]"        | "[]"       | 6
+}
+
+// A run has a sample at any of the places that these headings name.
+data Drawn { samples: [Sample?; 4], is_wanted: Bool }
+const drawn_headings: List<Text> = [`["x.y"]`, "at[1]", "disk.mass", ".run"]
+
+fn Drawn.source(self) -> Text {
+  patterns = [`"x.y": VALUE`, `"at": [0, VALUE]`, `"disk": {"mass": VALUE}`, `"run": VALUE`]
+  var members: List<Text> = [`"steps": 10`]
+  for index, pattern in patterns {
+    if @samples[index] is some(sample) { members.push(pattern.replace("VALUE", sample.source)) }
+  }
+
+  `{` + members.reversed().join(", ") + `}`
+}
+
+// Each column that the table should have, as its heading and then its cells.
+fn modeled_columns(runs: [Drawn]) -> List<List<Text>> {
+  var columns = List<List<Text>>()
+  for index, heading in drawn_headings {
+    // A list's first item comes and goes with its second.
+    if heading == "at[1]" {
+      columns.push(["at[0]"] + runs.map(run => if run.samples[index] is none { "" } else { "0" }))
+    }
+
+    samples = runs.map(run => run.samples[index])
+    columns.push([heading] + samples.map(sample => first_spelling(sample, samples)))
+  }
+
+  columns.filter(column => Set.of(column[1..]).size > 1)
+}
+
+fn first_spelling(sample: Sample?, column: [Sample?]) -> Text {
+  first = column.first_where(other => other?.value == sample?.value) else panic("it's there")
+  first?.cell else ""
+}
+
+test "each cell holds its own run's value, and each row its run's number" (drawn: List<Drawn>) {
+  var runs = List<Drawn>(), seen = Set<List<Int?>>(), list = RunList.new()
+  for run in drawn {
+    key = run.samples.map(sample => sample?.value)
+    if not seen.has(key) { runs.push(run) }
+    seen.add(key)
+    list.add_new(wanting([run.source()]))
+  }
+
+  wanted = wanting(runs.filter(run => run.is_wanted).map(run => run.source()))
+  differences = Table(list, wanted)
+  columns = modeled_columns(runs)
+  headings = columns.map(column => column[0])
+  var rows: List<List<Text>> = [["run", "file", "batch", "in_study"] + headings]
+  var shown: List<List<Text>> = [["file"] + headings]
+  for index, run in runs {
+    number = index + 1
+    file = "run-{number.zero_pad(4)}.json"
+    cells = columns.map(column => column[number])
+    rows.push(["{number}", file, "{number}", if run.is_wanted { "yes" } else { "no" }] + cells)
+    if run.is_wanted { shown.push([file] + cells) }
+  }
+
+  expect csv.rows(differences.csv(), ',') == rows
+  expect differences.excerpt(list.due(wanted))
+    == if shown.size == 1 { "" } else { unicode.format_table(shown, []) }
+}
