@@ -1,3 +1,6 @@
+import random
+import ./sketches
+
 fn runs(source: Str) -> List<Text> {
   var found = List<Text>()
   parse(source).template.for_each_combination(run => found.push(run.json()))
@@ -148,4 +151,11 @@ test "the expansion gives each of the model's runs exactly once" (drawn: Sketch)
 
   found = runs(source_of(sketch)).map(run => json.normalize(run))
   expect found.sorted() == expected.keys().sorted()
+}
+
+test "marks that nest in any way give the model's runs, once each and in order" (seed: u64) {
+  var rng = random.new(seed)
+  sketch = sketches.draw(edit rng, most_runs: 60)
+  source = sketches.source_of(sketch, edit rng)
+  expect runs(source).map(run => sketches.run_in(run)) == sketches.combinations(sketch)
 }
