@@ -178,8 +178,14 @@ fn is_in_step(positions: [(Int, Int)]) -> Bool {
 }
 
 // Writes a settings file, with its keys in any order and its values in any of their spellings.
-pub fn source_of(sketch: Sketch, edit rng: Rng) -> Text {
-  var source = write(sketch, edit rng)
+pub fn source_of(sketch: Sketch, edit rng: Rng, rules: [Rule] = []) -> Text {
+  :object(entries) = sketch else panic("a study is an object")
+  var members = entries.map(entry => write_entry(entry, edit rng))
+  if not rules.is_empty() {
+    members.push("\"$exclude\": [{rules.map(rule => write_rule(rule, edit rng)).join(", ")}]")
+  }
+
+  var source = write_object(members, edit rng)
 
   // A link needs two lists, and one that has no partner varies by itself anyway.
   for link in 0..link_count {
@@ -238,4 +244,131 @@ fn run_of(tree: Tree) -> Sketch {
     )
     else => :atom(atoms.find_where(spellings => spellings.has(tree.json())) else panic("unknown"))
   }
+}
+
+// A rule has a check for each parameter that it names.
+pub type Rule = Map<Text, Check>
+
+pub type Check =
+  | equals(Sketch)
+  | among(List<Sketch>)
+  | not_among(List<Sketch>)
+  | compared(Map<Comparison, Bound>)
+
+pub type Comparison = above | at_least | below | at_most
+pub type Bound = number(Int) | parameter(Text)
+
+// Draws up to three rules, from the parameters and values that these runs have.
+pub fn draw_rules(edit rng: Rng, runs: [Sketch]) -> List<Rule> {
+  var seen = Map<Text, List<Sketch>>()
+  for run in runs {
+    for name, value in parameters_of(run) { _ = seen.get_or_insert(name, []).push_unique(value) }
+  }
+
+  // A parameter that never changes matches all runs or none, so those that do are drawn more often.
+  names = seen.keys().flat_map(name => List.filled(if seen[name].size > 1 { 6 } else { 1 }, name))
+  if names.is_empty() { return [] }
+  List.filled_by(rng.below(4), _ => {
+    Map.of(
+      rng.sample(names, rng.between(1, 2)),
+      name => (name, draw_check(edit rng, seen[name], names)),
+    )
+  })
+}
+
+fn draw_check(edit rng: Rng, seen: [Sketch], names: [Text]) -> Check {
+  match rng.below(if seen.any(value => number_in(value) is not none) { 7 } else { 4 }) {
+    0 => :equals(seen[rng.below(seen.size)])
+    1 => :among(rng.sample(seen, rng.below(3)))
+    2 => :not_among(rng.sample(seen, rng.below(3)))
+    else => :compared(Map.of(rng.sample(Comparison.all, rng.between(1, 2)), comparison => {
+      other = names[rng.below(names.size)]
+      (
+        comparison,
+        if rng.chance(0.3) { Bound.parameter(other) } else { :number(rng.below(number_count)) },
+      )
+    }))
+  }
+}
+
+// Every value inside a run, by the name that README.md gives it.
+fn parameters_of(value: Sketch, name: Str = "") -> Map<Text, Sketch> {
+  var parts = List<(Text, Sketch)>()
+  if value is :list(items) {
+    for index, item in items { parts.push(("{name}[{index}]", item)) }
+  } else if value is :object(entries) {
+    for entry in entries {
+      :parameter(key, inner) = entry else panic("a run has no choices")
+      step: Text = if key.has('.') { "[\"{key}\"]" } else { ".{key}" }
+      parts.push(("{name}{step}".trim_prefix("."), inner))
+    }
+  }
+
+  var found = Map.of_pairs(parts)
+  for (part_name, part) in parts {
+    for inner_name, inner in parameters_of(part, part_name) { found[inner_name] = inner }
+  }
+
+  found
+}
+
+fn number_in(value: Sketch?) -> Int? {
+  if value is some(:atom(atom)) and atom < number_count { atom } else { none }
+}
+
+pub fn matches(rule: Rule, run: Sketch) -> Bool {
+  parameters = parameters_of(run)
+  rule.all(
+    (name, check) => parameters.get(name) is some(value) and match check {
+      :equals(wanted) => value == wanted
+      :among(listed) => listed.has(value)
+      :not_among(listed) => not listed.has(value)
+      :compared(bounds) => bounds.all((comparison, bound) => {
+        limit = match bound {
+          :number(number) => some(number)
+          :parameter(other) => number_in(parameters.get(other))
+        }
+
+        number_in(value) is some(left) and limit is some(right) and match comparison {
+          :above => left > right
+          :at_least => left >= right
+          :below => left < right
+          :at_most => left <= right
+        }
+      })
+    }
+  )
+}
+
+// Returns the distinct runs that no rule excludes, in the order of numbering.
+pub fn runs_of(sketch: Sketch, rules: [Rule]) -> List<Sketch> {
+  var runs = List<Sketch>()
+  for run in combinations(sketch) {
+    if not rules.any(rule => matches(rule, run)) { _ = runs.push_unique(run) }
+  }
+
+  runs
+}
+
+fn write_rule(rule: Rule, edit rng: Rng) -> Text {
+  write_object(
+    rule.map((name, check) => "{json.quote(name)}: {write_check(check, edit rng)}"),
+    edit rng,
+  )
+}
+
+fn write_check(check: Check, edit rng: Rng) -> Text {
+  marks: List<Text> = match check {
+    :equals(value) => return write(value, edit rng)
+    :among(listed) => ["\"$in\": {write(:list(listed), edit rng)}"]
+    :not_among(listed) => ["\"$not_in\": {write(:list(listed), edit rng)}"]
+    :compared(bounds) => bounds.map(
+      (comparison, bound) => "\"${comparison.name}\": " + match bound {
+        :number(number) => write(:atom(number), edit rng)
+        :parameter(name) => json.quote(name)
+      }
+    )
+  }
+
+  write_object(marks, edit rng)
 }

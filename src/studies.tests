@@ -1,3 +1,6 @@
+import random
+import ./sketches
+
 test "equal combinations are one run, spelled as the first was" {
   study = expand(settings.parse(`{"a": {"$vary": [1.0, 2, 1, 10e-1]}}`))
   expect study.runs.values() == [`{"a":1.0}`, `{"a":2}`]
@@ -15,4 +18,24 @@ test "any rule excludes a run, and only a rule that matches nothing is idle" {
 test "an unchosen alternative creates no duplicates either" {
   study = expand(settings.parse(`{"m": {"$choose": {"a": {}, "b": {"x": {"$vary": [1, 2, 3]}}}}}`))
   expect study.runs.size == 4 and study.duplicate_count == 0
+}
+
+test "drawn rules exclude just the runs that the model's do" (seed: u64) {
+  var rng = random.new(seed)
+  sketch = sketches.draw(edit rng, most_runs: 40)
+  combinations = sketches.combinations(sketch)
+  rules = sketches.draw_rules(edit rng, combinations)
+  study = expand(settings.parse(sketches.source_of(sketch, edit rng, rules)))
+
+  runs = sketches.runs_of(sketch, rules)
+  expect study.runs.values().map(run => sketches.run_in(run)) == runs
+  expect study.excluded_count == combinations.count(run => not runs.has(run))
+  expect study.duplicate_count == combinations.size - study.excluded_count - runs.size
+
+  var idle = List<Text>()
+  for index, rule in rules {
+    if not combinations.any(run => sketches.matches(rule, run)) { idle.push("$exclude[{index}]") }
+  }
+
+  expect study.idle_rules.map(rule => rule.place.name) == idle
 }
