@@ -1,8 +1,11 @@
 // These tests run the real main on a simulated machine.
+import csv
 import json
+import random
 import server/scenarios {
   CommandResult, check_concurrent, power_loss, read_file, remove_file, run_command, write_file,
 }
+import ./sketches { Sketch }
 
 with scenarios
 
@@ -53,6 +56,57 @@ test "a run that leaves the study keeps its row, and gets its number back" {
 
       """
   })
+}
+
+test "a study keeps its numbers as it's respelled, reordered, grown and shrunk" (seed: u64) {
+  set_time_limit(120s)
+  var rng = random.new(seed)
+  whole = sketches.draw(edit rng, most_runs: 12)
+  with_tool(() => {
+    var numbered = List<Sketch>(), version = whole, rules = List<sketches.Rule>()
+    for _ in 0..5 {
+      // Sometimes the study stays the same, and only its spelling and its keys' order change.
+      if rng.chance(0.75) {
+        version = sketches.draw_version(whole, edit rng)
+        rules = sketches.draw_rules(edit rng, sketches.combinations(version))
+        rules.truncate(rng.below(2))
+      }
+
+      write_file("in", sketches.source_of(version, edit rng, rules))
+      outcome = run_command("in out")
+      expect outcome.exit_code == 0
+
+      earlier_count = numbered.size
+      wanted = sketches.runs_of(version, rules)
+      for run in wanted { _ = numbered.push_unique(run) }
+      expect_folder_has(numbered, wanted)
+      printed = outcome.stdout.lines().filter_map(line => run_lists.number_of_file(line.cut(' ').0))
+      expect printed == List.filled_by(numbered.size - earlier_count, at => earlier_count + at + 1)
+
+      // Each file is taken away once it's checked, so one that was written again would show.
+      for index, run in numbered {
+        expect run_file(index + 1).map(text => sketches.run_in(text))
+          == if index < earlier_count { none } else { some(run) }
+        if index >= earlier_count { remove_file("out/{run_lists.file_name(index + 1)}") }
+      }
+
+      expect run_file(numbered.size + 1) is none
+    }
+  })
+}
+
+// The list and the table have just these runs, numbered from 1.
+fn expect_folder_has(numbered: [Sketch], wanted: [Sketch]) {
+  listed = json.parse(read_file("out/runs.json") else "")
+  entries = listed.at("runs").items().list()
+  rows = csv.rows(read_file("out/runs.csv") else "", ',')
+  expect entries.size == numbered.size and rows.size == numbered.size + 1
+  for index, entry in entries {
+    expect entry.at("number").int() == index + 1 and not entry.at("pending").has_value()
+    expect sketches.run_in(entry.at("settings").json()) == numbered[index]
+    expect rows[index + 1][0] == "{index + 1}"
+    expect rows[index + 1][3] == if wanted.has(numbered[index]) { "yes" } else { "no" }
+  }
 }
 
 test "a dry run shows what a real one does, and writes nothing" {

@@ -83,6 +83,52 @@ fn draw_entries(edit rng: Rng, link_sizes: [Int], depth: Int, suffix: Str) -> Li
   entries
 }
 
+// Returns a version of the study with some of each list's values, in any order, and some of each
+// choice's alternatives. Linked lists all change in the same way.
+pub fn draw_version(sketch: Sketch, edit rng: Rng) -> Sketch {
+  var link_orders = Map<Int, List<Int>>()
+  version_of(sketch, edit link_orders, edit rng)
+}
+
+fn version_of(sketch: Sketch, edit link_orders: Map<Int, List<Int>>, edit rng: Rng) -> Sketch {
+  match sketch {
+    :atom(_) => sketch
+    :list(items) => :list(items.map(item => version_of(item, edit link_orders, edit rng)))
+    :object(entries) => :object(entry_versions(entries, edit link_orders, edit rng))
+    :vary(values, link) => {
+      var order = draw_positions(values.size, edit rng)
+      if link is some(name) { order = link_orders.get_or_insert(name, order) }
+      :vary(order.map(position => version_of(values[position], edit link_orders, edit rng)), link)
+    }
+  }
+}
+
+fn entry_versions(
+  entries: [Entry],
+  edit link_orders: Map<Int, List<Int>>,
+  edit rng: Rng,
+) -> List<Entry> {
+  entries.map(entry => match entry {
+    :parameter(key, value) => Entry.parameter(key, version_of(value, edit link_orders, edit rng))
+    :choice(key, branches) => :choice(
+      key,
+      draw_positions(branches.size, edit rng).sorted().map(kept => {
+        Branch {
+          ..branches[kept],
+          entries: entry_versions(branches[kept].entries, edit link_orders, edit rng),
+        }
+      }),
+    )
+  })
+}
+
+fn draw_positions(size: Size, edit rng: Rng) -> List<Int> {
+  var positions = List.filled_by(size, position => Int(position))
+  rng.shuffle(edit positions)
+  positions.truncate(max(rng.between(1, size), rng.between(1, size)))
+  positions
+}
+
 // The model multiplies out each part's outcomes, and drops the products whose links disagree.
 data Outcome<T> { value: T, positions: List<(Int, Int)> = [] }
 
