@@ -80,13 +80,32 @@ fn read_checks(written: Tree, place: Place, parameters: Parameters) -> List<Chec
     return checks
   }
 
-  [:one_of([values.identity(written)])]
+  [:one_of([read_value(written, place)])]
+}
+
+// No run has a mark in it, so the runs that such a value was meant to exclude would get numbers.
+fn read_value(written: Tree, place: Place) -> Identity {
+  if mark_inside(written) is some(mark) {
+    advice = "so name its parameter by its whole path"
+    fail mistake(place, "{json.quote(mark)} can't be inside a value, {advice}")
+  }
+
+  values.identity(written)
+}
+
+fn mark_inside(value: Tree) -> Text? {
+  match value {
+    :list(items) => items.filter_map(item => mark_inside(item)).first()
+    :object(fields) => fields.names.first_where(key => key.starts_with("$"))
+      else fields.values.filter_map(inner => mark_inside(inner)).first()
+    else => none
+  }
 }
 
 fn read_check(mark: Str, operand: Tree, place: Place, parameters: Parameters) -> Check {
   if mark is "$in" | "$not_in" {
     :list(items) = operand else fail mistake(place, "{mark} needs a list of values")
-    listed = items.map(item => values.identity(item))
+    listed = items.map(item => read_value(item, place))
     return if mark == "$in" { :one_of(listed) } else { :none_of(listed) }
   }
 

@@ -70,6 +70,18 @@ test "a malformed rule is refused" {
   expect (excluded_by(rule) catch values.Mistake(e) { e.message }) == "$exclude[0]: {reason}"
 }
 
+test "a mark inside a value is refused, since it could match nothing" {
+  rule = each(
+    `{"orbit": {"angle": {"$above": 45}}}`,
+    `{"masses": [2, {"$above": 1}]}`,
+    `{"orbit.angle": {"$in": [0.1, {"$above": 45}]}}`,
+    `{"orbit": {"$not_in": [{"angle": {"$above": 45}}]}}`,
+  )
+  expect excluded_by(rule) fails values.Mistake {
+    message: `$exclude[0]: "$above" can't be inside a value, so name its parameter by its whole path`,
+  }
+}
+
 test "the rules are one list, at the top" {
   expect settings.parse(`{"$exclude": {}}`) fails values.Mistake {
     message: "$exclude: must be a list of rules",

@@ -117,6 +117,10 @@ fn read_choice(key: Str, options: Tree, place: Place, edit links: List<LinkUse>)
   var alternatives = List<Alternative>()
   for index, name in fields.names {
     inner = place.member("$choose").member(name)
+    if name.starts_with("$") {
+      fail mistake(inner, "an alternative's name can't start with $")
+    }
+
     members = read_members(fields.values[index], inner, edit links)
     alternatives.push(Alternative { name, members })
   }

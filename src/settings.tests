@@ -69,6 +69,8 @@ test "a malformed mark is refused, with its place" {
   expect refusal(`{"a": {"$choose": {}}}`) == "a: $choose needs at least one alternative"
   expect refusal(`{"a": {"$choose": ["b"]}}`) == "a: $choose needs an object of alternatives"
   expect refusal(`{"a": {"$choose": {"b": 1}}}`) == "a.$choose.b: must be an object of parameters"
+  expect refusal(`{"a": {"$choose": {"$all": {}}}}`)
+    == "a.$choose.$all: an alternative's name can't start with $"
   expect refusal(`{"a": {"$choose": {"b": {}}, "c": 1}}`) == `a: "c" can't be beside $choose`
 }
 
