@@ -3,7 +3,7 @@ import cli
 import io
 import system
 import ./folders
-import ./run_lists { Run, RunList, keeps_runs }
+import ./run_lists { Run, RunList, adds_just, keeps_runs }
 import ./settings as settings_file
 import ./studies { Study }
 import ./tables { Table }
@@ -34,6 +34,7 @@ fn read_study(file: cli.File) -> Study {
 
 fn make_plan(take list: RunList, study: Study) -> Plan {
   claim if succeeds { keeps_runs(old list, result.list) }
+  claim if succeeds { adds_just(old list, result.list, study.runs) }
   claim if succeeds {
     every run in result.new_runs {
       result.list.lists(run) and not (old list).has_written(run.number)
@@ -65,6 +66,11 @@ fn update_folder(path: Path, study: Study) -> Plan {
   // Whenever the list is saved, it has every earlier run, with its number.
   claim before folders.save_list(_, now) {
     last folders.load_list returned was and keeps_runs(was, now)
+  }
+
+  // It also has every run of the study, and no other new one.
+  claim before folders.save_list(_, now) {
+    last folders.load_list returned was and adds_just(was, now, study.runs)
   }
 
   // Numbers are saved before any file has one, so that a crash can't free a number that's in use.
@@ -111,6 +117,21 @@ fn summary(study: Study, new_count: Int) -> Text {
 
 fn execute(options: Options) {
   claim if options.dry_run { update_folder never called }
+  claim if succeeds and not options.dry_run { update_folder returned _ }
+
+  // The folder gets the study that the settings file expands to.
+  claim before settings_file.parse(source) {
+    any io.read_text(path, _) returned text { path == options.settings.path() and text == source }
+  }
+
+  claim before studies.expand(settings) {
+    last settings_file.parse returned parsed and identical(parsed, settings)
+  }
+
+  claim before update_folder(_, study) {
+    last studies.expand returned expanded and identical(expanded, study)
+  }
+
   claim never uses files except [files.read, io.Folder.lock, update_folder]
 
   study = read_study(options.settings)

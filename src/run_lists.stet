@@ -47,6 +47,17 @@ pub spec fn keeps_runs(before: RunList, after: RunList) -> Bool {
   }
 }
 
+// `after` has every wanted run, and its only new runs are wanted ones, with the next numbers.
+pub spec fn adds_just(before: RunList, after: RunList, wanted: Map<Identity, Text>) -> Bool {
+  (every identity, _ in wanted { after.runs.has(identity) })
+    and (every identity, run in after.runs {
+      before.runs.has(identity)
+        or (wanted.get(identity) == run.json
+          and before.last_number < run.number <= after.last_number)
+    })
+    and after.last_number - before.last_number == after.runs.size - before.runs.size
+}
+
 // Adds a run that already has a number. Such runs have to come in the order of their numbers.
 pub fn RunList.restore(edit self, identity: Identity, take run: Run) {
   require run.number >= @last_number
@@ -118,6 +129,7 @@ pub fn RunList.due(self, wanted: Map<Identity, Text>) -> List<Run> {
 // Records that every wanted run has had its file written.
 pub fn RunList.mark_written(edit self, wanted: Map<Identity, Text>) {
   claim keeps_runs(old self, self)
+  claim @runs.size == (old @runs).size and @last_number == old @last_number
   claim every identity, run in @runs {
     (old @runs).get(identity) is some(before)
       and run.is_pending == (before.is_pending and not wanted.has(identity))
