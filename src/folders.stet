@@ -43,6 +43,10 @@ pub fn check_list_is_current(folder: io.Folder, list: RunList) {
 
 // A run that's due may already have its file, from an interrupted command, but not some other file.
 pub fn check_names_are_free(folder: io.Folder, due: [Run]) {
+  claim if succeeds {
+    every run in due { was_found_free(run) }
+  }
+
   for run in due {
     name = file_name(run.number)
     found = folder.read(name) catch io.Error { reason: :missing, .. } { continue }
@@ -50,6 +54,16 @@ pub fn check_names_are_free(folder: io.Folder, due: [Run]) {
       fail Conflict { name, message: "this isn't run {run.number}'s file, so move it away" }
     }
   }
+}
+
+// The run's file was missing when it was read, or else it had the run's own settings.
+pub spec fn was_found_free(run: Run) -> Bool {
+  (any io.Folder.read(_, name, _) failed io.Error { reason: :missing, .. } {
+    name == file_name(run.number)
+  })
+    or any io.Folder.read(_, name, _) returned found {
+      name == file_name(run.number) and has_settings(found, run)
+    }
 }
 
 fn has_settings(contents: [u8], run: Run) -> Bool {
@@ -69,12 +83,41 @@ pub fn write_runs(folder: io.Folder, runs: [Run]) {
   claim before file_changes.SaveBatch.stage(_, _, _, options, _) { options.overwrite is :nothing }
   claim never uses files except [files.read, file_changes.save_many, file_changes.SaveBatch.stage]
 
-  only_new = file_changes.SaveOptions { mode: 0o666, overwrite: :nothing }
+  // Only these runs get files, each with its own name and its own settings.
+  claim never uses file_changes.SaveBatch.stage except [stage_file]
+  claim before stage_file(_, _, name, contents) {
+    any run in runs { name == file_name(run.number) and is_file_of(contents, run) }
+  }
+
+  // None is left out, unless its name was already there.
+  claim if succeeds { file_changes.save_many returned _ }
+  claim if succeeds {
+    every run in runs {
+      (any io.Folder.exists(_, name) returned true { name == file_name(run.number) })
+        or any stage_file(_, _, name, contents) returned _ {
+          name == file_name(run.number) and is_file_of(contents, run)
+        }
+    }
+  }
+
   file_changes.save_many((edit batch) => {
     for run in runs {
       name = file_name(run.number)
       if folder.exists(name) { continue }  // An interrupted command wrote it.
-      batch.stage(folder, name, only_new, add => add(json.pretty(run.json) + "\n"))
+      stage_file(edit batch, folder, name, json.pretty(run.json) + "\n")
     }
   })
+}
+
+spec fn is_file_of(contents: [u8], run: Run) -> Bool {
+  json.value_of(run.json) is none or json.value_of(contents) == json.value_of(run.json)
+}
+
+fn stage_file(edit batch: file_changes.SaveBatch, folder: io.Folder, name: Str, contents: Str) {
+  claim if succeeds {
+    any file_changes.SaveBatch.stage(_, _, staged, _, _) returned _ { staged == name }
+  }
+
+  only_new = file_changes.SaveOptions { mode: 0o666, overwrite: :nothing }
+  batch.stage(folder, name, only_new, add => add(contents))
 }

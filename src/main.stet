@@ -83,6 +83,27 @@ fn update_folder(path: Path, study: Study) -> Plan {
     last folders.load_list returned was and every run in runs { not was.has_written(run.number) }
   }
 
+  // A file that's already there is only taken for a run's if it has that run's settings.
+  claim before folders.write_runs(_, runs) {
+    last folders.check_names_are_free(_, checked) returned _ and checked == runs
+  }
+
+  // A run is only marked as written once it has its file, or it would never be simulated.
+  claim before folders.save_list(_, now) {
+    last folders.load_list returned was and every identity, run in now.runs {
+      run.is_pending
+        or (was.runs.get(identity) is some(earlier) and not earlier.is_pending)
+        or any folders.write_runs(_, runs) returned _ { runs.has(Run { ..run, is_pending: true }) }
+    }
+  }
+
+  // In the end, every run of the study is listed as written.
+  claim if succeeds {
+    last folders.save_list(_, saved) returned _ and every identity, _ in study.runs {
+      saved.runs.get(identity) is some(run) and not run.is_pending
+    }
+  }
+
   claim never uses files except [
     files.read,
     io.Folder.open_or_create,

@@ -142,6 +142,10 @@ pub fn RunList.mark_written(edit self, wanted: Map<Identity, Text>) {
 
 pub fn file_name(number: Number) -> Text { "run-{number.zero_pad(4)}.json" }
 
+pub proof fn runs_never_share_a_file(first: Number, second: Number) {
+  claim if file_name(first) == file_name(second) { first == second }
+}
+
 pub fn number_of_file(name: Str) -> Number? {
   number = try Number.of(try name.trim_prefix("run-").trim_suffix(".json").to_int())
   if file_name(number) == name { number } else { none }
