@@ -2,10 +2,22 @@
 import json { Tree }
 import ./exclusions { Rule }
 import ./places { Place }
-import ./templates { Alternative, Choice, Member, Template, Variation }
+import ./templates {
+  Alternative, Choice, LinkedList, Member, Template, Variation, linked_lists, linked_lists_in,
+  linked_lists_of,
+}
 import ./values { mistake }
 
-pub data Settings { template: Template, rules: List<Rule> }
+pub type Settings { pub readonly template: Template, pub readonly rules: List<Rule> }
+  claim are_well_linked(linked_lists(@template))
+
+// Each link has two or more lists, all of one length.
+spec fn are_well_linked(lists: [LinkedList]) -> Bool {
+  every list in lists {
+    lists.count(other => other.link == list.link) > 1
+      and every other in lists { other.link != list.link or other.size == list.size }
+  }
+}
 
 pub fn parse(source: Str) -> Settings {
   var top = values.parse(source), links = List<LinkUse>()
@@ -19,6 +31,10 @@ pub fn parse(source: Str) -> Settings {
 
 // A list of values that has a link.
 type LinkUse { link: Text, place: Place, size: Size }
+
+spec fn noted(links: [LinkUse]) -> [LinkedList] {
+  links.map(list => LinkedList { link: list.link, size: list.size })
+}
 
 fn check_links(lists: [LinkUse]) {
   claim succeeds == every list in lists {
@@ -45,6 +61,8 @@ fn check_links(lists: [LinkUse]) {
 }
 
 fn read_template(value: Tree, place: Place, edit links: List<LinkUse>) -> Template {
+  claim if succeeds { noted(links) == noted(old links) + linked_lists(result) }
+
   match value {
     :object(_) if value.get("$vary") is some(options) => {
       check_keys(value, place, ["$vary", "$link"])
@@ -57,8 +75,16 @@ fn read_template(value: Tree, place: Place, edit links: List<LinkUse>) -> Templa
 }
 
 fn read_items(items: [Tree], place: Place, edit links: List<LinkUse>) -> List<Template> {
+  claim if succeeds {
+    noted(links) == noted(old links) + result.flat_map(item => linked_lists(item))
+  }
+
+  claim if succeeds { result.size == items.size }
+
   var read = List<Template>()
   for index, item in items {
+    invariant noted(links) == noted(old links) + read.flat_map(done => linked_lists(done))
+
     read.push(read_template(item, place.item(index), edit links))
   }
 
@@ -76,6 +102,10 @@ fn read_variation(
   place: Place,
   edit links: List<LinkUse>,
 ) -> Variation {
+  claim if succeeds {
+    noted(links) == noted(old links) + linked_lists(:vary(result))
+  }
+
   :list(items) = options else fail mistake(place, "$vary needs a list of values")
   if items.is_empty() { fail mistake(place, "$vary needs at least one value") }
   if link is some(name) { links.push(LinkUse { link: name, place, size: items.size }) }
@@ -83,9 +113,15 @@ fn read_variation(
 }
 
 fn read_members(object: Tree, place: Place, edit links: List<LinkUse>) -> List<Member> {
+  claim if succeeds {
+    noted(links) == noted(old links) + result.flat_map(member => linked_lists_of(member))
+  }
+
   :object(fields) = object else fail mistake(place, "must be an object of parameters")
   var members = List<Member>()
   for index, key in fields.names {
+    invariant noted(links) == noted(old links) + members.flat_map(done => linked_lists_of(done))
+
     value = fields.values[index]
     inner = place.member(key)
     if key.starts_with("$") { fail mistake(inner, advice_on_stray_mark(key)) }
@@ -109,6 +145,10 @@ table advice_on_stray_mark(key: Str) -> Str {
 }
 
 fn read_choice(key: Str, options: Tree, place: Place, edit links: List<LinkUse>) -> Choice {
+  claim if succeeds {
+    noted(links) == noted(old links) + linked_lists_of(:choice(result))
+  }
+
   :object(fields) = options else fail mistake(place, "$choose needs an object of alternatives")
   if fields.names.is_empty() {
     fail mistake(place, "$choose needs at least one alternative")
@@ -116,6 +156,9 @@ fn read_choice(key: Str, options: Tree, place: Place, edit links: List<LinkUse>)
 
   var alternatives = List<Alternative>()
   for index, name in fields.names {
+    invariant noted(links)
+      == noted(old links) + alternatives.flat_map(done => linked_lists_in(done))
+
     inner = place.member("$choose").member(name)
     if name.starts_with("$") {
       fail mistake(inner, "an alternative's name can't start with $")

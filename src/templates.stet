@@ -14,6 +14,33 @@ pub type Member = parameter(key: Text, value: Template) | choice(Choice)
 pub data Choice { key: Text, alternatives: List<Alternative> } where alternatives.size > 0
 pub data Alternative { name: Text, members: List<Member> }
 
+pub spec data LinkedList { link: Text, size: Int }
+
+// Every list that has a link, however deep it is, and whether or not it's chosen.
+pub spec fn linked_lists(template: Template) -> [LinkedList] {
+  match template {
+    :fixed(_) => []
+    :list(items) => items.flat_map(item => linked_lists(item))
+    :object(members) => members.flat_map(member => linked_lists_of(member))
+    :vary(variation) => {
+      inside = variation.values.flat_map(value => linked_lists(value))
+      link = variation.link else return inside
+      [LinkedList { link, size: variation.values.size }] + inside
+    }
+  }
+}
+
+pub spec fn linked_lists_of(member: Member) -> [LinkedList] {
+  match member {
+    :parameter(_, value) => linked_lists(value)
+    :choice(choice) => choice.alternatives.flat_map(alternative => linked_lists_in(alternative))
+  }
+}
+
+pub spec fn linked_lists_in(alternative: Alternative) -> [LinkedList] {
+  alternative.members.flat_map(member => linked_lists_of(member))
+}
+
 // Returns every place that a combination can have, by name.
 pub fn Template.possible_places(self) -> Map<Text, Place> {
   Map.of(places_inside(self, Place.top()), place => (place.name, place))
