@@ -1,6 +1,9 @@
 // Reads a settings file. README.md describes the format.
 import json { Tree }
 import ./exclusions { Rule }
+import ./marks {
+  stand_for, stands_for, stands_for_alternatives, stands_for_member, stands_for_members,
+}
 import ./places { Place }
 import ./templates {
   Alternative, Choice, LinkedList, Member, Template, Variation, linked_lists, linked_lists_in,
@@ -20,6 +23,17 @@ spec fn are_well_linked(lists: [LinkedList]) -> Bool {
 }
 
 pub fn parse(source: Str) -> Settings {
+  // The template stands for all that's written, apart from the rules.
+  claim if succeeds {
+    result.template is :object(members) and any values.parse(parsed) returned written {
+      parsed == source and any rest: Tree {
+        stands_for_members(rest, members) and every key: Text {
+          key == "$exclude" or rest.member_named(key) == written.member_named(key)
+        }
+      }
+    }
+  }
+
   var top = values.parse(source), links = List<LinkUse>()
   written_rules = top.remove("$exclude") else :list([])
   template = Template.object(read_members(top, Place.top(), edit links))
@@ -61,6 +75,7 @@ fn check_links(lists: [LinkUse]) {
 }
 
 fn read_template(value: Tree, place: Place, edit links: List<LinkUse>) -> Template {
+  claim if succeeds { stands_for(value, result) }
   claim if succeeds { noted(links) == noted(old links) + linked_lists(result) }
 
   match value {
@@ -75,14 +90,14 @@ fn read_template(value: Tree, place: Place, edit links: List<LinkUse>) -> Templa
 }
 
 fn read_items(items: [Tree], place: Place, edit links: List<LinkUse>) -> List<Template> {
+  claim if succeeds { stand_for(items, result) }
   claim if succeeds {
     noted(links) == noted(old links) + result.flat_map(item => linked_lists(item))
   }
 
-  claim if succeeds { result.size == items.size }
-
   var read = List<Template>()
   for index, item in items {
+    invariant stand_for(items[..index], read)
     invariant noted(links) == noted(old links) + read.flat_map(done => linked_lists(done))
 
     read.push(read_template(item, place.item(index), edit links))
@@ -103,6 +118,10 @@ fn read_variation(
   edit links: List<LinkUse>,
 ) -> Variation {
   claim if succeeds {
+    result.link == link and options is :list(items) and stand_for(items, result.values)
+  }
+
+  claim if succeeds {
     noted(links) == noted(old links) + linked_lists(:vary(result))
   }
 
@@ -113,6 +132,7 @@ fn read_variation(
 }
 
 fn read_members(object: Tree, place: Place, edit links: List<LinkUse>) -> List<Member> {
+  claim if succeeds { stands_for_members(object, result) }
   claim if succeeds {
     noted(links) == noted(old links) + result.flat_map(member => linked_lists_of(member))
   }
@@ -120,6 +140,10 @@ fn read_members(object: Tree, place: Place, edit links: List<LinkUse>) -> List<M
   :object(fields) = object else fail mistake(place, "must be an object of parameters")
   var members = List<Member>()
   for index, key in fields.names {
+    invariant members.size == index and every at, member in members {
+      stands_for_member(fields.names[at], fields.values[at], member)
+    }
+
     invariant noted(links) == noted(old links) + members.flat_map(done => linked_lists_of(done))
 
     value = fields.values[index]
@@ -146,6 +170,10 @@ table advice_on_stray_mark(key: Str) -> Str {
 
 fn read_choice(key: Str, options: Tree, place: Place, edit links: List<LinkUse>) -> Choice {
   claim if succeeds {
+    result.key == key and stands_for_alternatives(options, result)
+  }
+
+  claim if succeeds {
     noted(links) == noted(old links) + linked_lists_of(:choice(result))
   }
 
@@ -156,6 +184,10 @@ fn read_choice(key: Str, options: Tree, place: Place, edit links: List<LinkUse>)
 
   var alternatives = List<Alternative>()
   for index, name in fields.names {
+    invariant alternatives.size == index and every at, done in alternatives {
+      done.name == fields.names[at] and stands_for_members(fields.values[at], done.members)
+    }
+
     invariant noted(links)
       == noted(old links) + alternatives.flat_map(done => linked_lists_in(done))
 
