@@ -6,13 +6,14 @@ import ./marks {
 }
 import ./places { Place }
 import ./templates {
-  Alternative, Choice, LinkedList, Member, Template, Variation, linked_lists, linked_lists_in,
-  linked_lists_of,
+  Alternative, Choice, LinkedList, Member, Template, Variation, can_bring, can_set, has_no_clash,
+  has_no_clash_inside, keys_are_apart, linked_lists, linked_lists_in, linked_lists_of,
 }
 import ./values { mistake }
 
 pub type Settings { pub readonly template: Template, pub readonly rules: List<Rule> }
   claim are_well_linked(linked_lists(@template))
+  claim has_no_clash(@template)
 
 // Each link has two or more lists, all of one length.
 spec fn are_well_linked(lists: [LinkedList]) -> Bool {
@@ -75,6 +76,7 @@ fn check_links(lists: [LinkUse]) {
 }
 
 fn read_template(value: Tree, place: Place, edit links: List<LinkUse>) -> Template {
+  claim if succeeds { has_no_clash(result) }
   claim if succeeds { stands_for(value, result) }
   claim if succeeds { noted(links) == noted(old links) + linked_lists(result) }
 
@@ -90,6 +92,10 @@ fn read_template(value: Tree, place: Place, edit links: List<LinkUse>) -> Templa
 }
 
 fn read_items(items: [Tree], place: Place, edit links: List<LinkUse>) -> List<Template> {
+  claim if succeeds {
+    every item in result { has_no_clash(item) }
+  }
+
   claim if succeeds { stand_for(items, result) }
   claim if succeeds {
     noted(links) == noted(old links) + result.flat_map(item => linked_lists(item))
@@ -118,6 +124,10 @@ fn read_variation(
   edit links: List<LinkUse>,
 ) -> Variation {
   claim if succeeds {
+    every value in result.values { has_no_clash(value) }
+  }
+
+  claim if succeeds {
     result.link == link and options is :list(items) and stand_for(items, result.values)
   }
 
@@ -132,6 +142,10 @@ fn read_variation(
 }
 
 fn read_members(object: Tree, place: Place, edit links: List<LinkUse>) -> List<Member> {
+  claim if succeeds {
+    keys_are_apart(result) and every member in result { has_no_clash_inside(member) }
+  }
+
   claim if succeeds { stands_for_members(object, result) }
   claim if succeeds {
     noted(links) == noted(old links) + result.flat_map(member => linked_lists_of(member))
@@ -169,6 +183,7 @@ table advice_on_stray_mark(key: Str) -> Str {
 }
 
 fn read_choice(key: Str, options: Tree, place: Place, edit links: List<LinkUse>) -> Choice {
+  claim if succeeds { has_no_clash_inside(:choice(result)) }
   claim if succeeds {
     result.key == key and stands_for_alternatives(options, result)
   }
@@ -184,6 +199,10 @@ fn read_choice(key: Str, options: Tree, place: Place, edit links: List<LinkUse>)
 
   var alternatives = List<Alternative>()
   for index, name in fields.names {
+    invariant every done in alternatives {
+      keys_are_apart(done.members) and every member in done.members { has_no_clash_inside(member) }
+    }
+
     invariant alternatives.size == index and every at, done in alternatives {
       done.name == fields.names[at] and stands_for_members(fields.values[at], done.members)
     }
@@ -213,8 +232,13 @@ fn check_keys(marked: Tree, place: Place, allowed: [Str]) {
 
 // An alternative's parameters go beside its name, where they must not replace anything.
 fn check_no_clash(members: [Member], place: Place) {
+  claim if succeeds { keys_are_apart(members) }
+
+  keys = possible_keys(members)
   var seen = Set<Text>()
-  for key in possible_keys(members) {
+  for index, key in keys {
+    invariant has_no_repeats(keys[..index]) and every at in 0..index { seen.has(keys[at]) }
+
     if seen.has(key) {
       fail mistake(place.member(key), "an alternative brings this parameter, but it's already set")
     }
@@ -225,17 +249,61 @@ fn check_no_clash(members: [Member], place: Place) {
 
 // Lists the keys that the members can give a run. One is listed twice if a run could get it twice.
 fn possible_keys(members: [Member]) -> List<Text> {
+  claim every key: Text {
+    result.has(key) == any member in members { can_set(member, key) }
+  }
+
+  claim if has_no_repeats(result) { keys_are_apart(members) }
+
   var keys = List<Text>()
-  for member in members {
-    match member {
-      :parameter(key, _) => keys.push(key)
-      :choice(choice) => {
-        keys.push(choice.key)
-        brought = choice.alternatives.flat_map(alternative => possible_keys(alternative.members))
-        keys.append(Set.of(brought).keys())
-      }
+  for index, member in members {
+    invariant every key: Text {
+      keys.has(key) == any at in 0..index { can_set(members[at], key) }
     }
+
+    invariant if has_no_repeats(keys) { keys_are_apart(members[..index]) }
+
+    own = keys_of(member)
+    proof parts_share_nothing(keys, own)
+    keys.append(own)
   }
 
   keys
+}
+
+fn keys_of(member: Member) -> List<Text> {
+  claim every key: Text { result.has(key) == can_set(member, key) }
+  claim if member is :choice(choice) and has_no_repeats(result) {
+    not can_bring(choice, choice.key)
+  }
+
+  match member {
+    :parameter(key, _) => [key]
+    :choice(choice) => {
+      var brought = Set<Text>()
+      for index, alternative in choice.alternatives {
+        invariant every key: Text {
+          brought.has(key) == any at in 0..index {
+            any inner in choice.alternatives[at].members { can_set(inner, key) }
+          }
+        }
+
+        brought.extend(possible_keys(alternative.members))
+      }
+
+      [choice.key] + brought.keys()
+    }
+  }
+}
+
+spec fn has_no_repeats(keys: [Text]) -> Bool {
+  every later in 0..keys.size {
+    every earlier in 0..later { keys[earlier] != keys[later] }
+  }
+}
+
+proof fn parts_share_nothing(first: [Text], second: [Text]) {
+  claim if has_no_repeats(first + second) {
+    has_no_repeats(first) and has_no_repeats(second) and every key in first { not second.has(key) }
+  }
 }

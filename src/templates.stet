@@ -41,6 +41,51 @@ pub spec fn linked_lists_in(alternative: Alternative) -> [LinkedList] {
   alternative.members.flat_map(member => linked_lists_of(member))
 }
 
+// No combination gets a key twice, in any of its objects.
+pub spec fn has_no_clash(template: Template) -> Bool {
+  match template {
+    :fixed(_) => true
+    :list(items) => every item in items { has_no_clash(item) }
+    :object(members) => keys_are_apart(members)
+      and every member in members { has_no_clash_inside(member) }
+    :vary(variation) => every value in variation.values { has_no_clash(value) }
+  }
+}
+
+pub spec fn has_no_clash_inside(member: Member) -> Bool {
+  match member {
+    :parameter(_, value) => has_no_clash(value)
+    :choice(choice) => every alternative in choice.alternatives {
+      keys_are_apart(alternative.members)
+        and every inner in alternative.members { has_no_clash_inside(inner) }
+    }
+  }
+}
+
+// No two of the members can set the same key, and no alternative can set its own choice's.
+pub spec fn keys_are_apart(members: [Member]) -> Bool {
+  every index, member in members {
+    (every earlier in 0..index {
+      every key: Text {
+        not (can_set(members[earlier], key) and can_set(member, key))
+      }
+    }) and if member is :choice(choice) { not can_bring(choice, choice.key) } else { true }
+  }
+}
+
+pub spec fn can_set(member: Member, key: Text) -> Bool {
+  match member {
+    :parameter(name, _) => name == key
+    :choice(choice) => choice.key == key or can_bring(choice, key)
+  }
+}
+
+pub spec fn can_bring(choice: Choice, key: Text) -> Bool {
+  any alternative in choice.alternatives {
+    any member in alternative.members { can_set(member, key) }
+  }
+}
+
 // Returns every place that a combination can have, by name.
 pub fn Template.possible_places(self) -> Map<Text, Place> {
   Map.of(places_inside(self, Place.top()), place => (place.name, place))
