@@ -1,3 +1,4 @@
+import ./expansion { Combinations }
 import ./settings
 
 // Its five runs have the ids a to e.
@@ -14,9 +15,9 @@ const source = `
 fn excluded_by(rule: Str) -> Text {
   study = settings.parse(source.replace("RULE", rule))
   var ids = ""
-  study.template.for_each_combination(run => {
+  for run in Combinations(study.template) {
     if study.rules[0].matches(run) { ids.add(run.at("id").text()) }
-  })
+  }
 
   ids
 }

@@ -1,11 +1,8 @@
 import random
+import ./expansion { Combinations }
 import ./sketches
 
-fn runs(source: Str) -> List<Text> {
-  var found = List<Text>()
-  parse(source).template.for_each_combination(run => found.push(run.json()))
-  found
-}
+fn runs(source: Str) -> List<Text> { Combinations(parse(source).template).map(run => run.json()) }
 
 fn refusal(source: Str) -> Text? {
   _ = parse(source) catch e { return e.message }

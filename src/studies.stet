@@ -1,6 +1,7 @@
 // Collects the distinct runs that a settings file asks for.
 import json { Tree }
 import ./exclusions { Rule }
+import ./expansion { Combinations }
 import ./settings { Settings }
 import ./values { Identity }
 
@@ -15,7 +16,7 @@ pub type Study {
 
 pub fn expand(settings: Settings) -> Study {
   var study = Study { idle_rules: settings.rules }
-  settings.template.for_each_combination(combination => study.offer(combination, settings.rules))
+  for combination in Combinations(settings.template) { study.offer(combination, settings.rules) }
   study
 }
 

@@ -1,4 +1,4 @@
-// Settings with variations in them, and the runs that those stand for.
+// Settings with variations in them, and the places that their runs can have.
 import json { Tree }
 import ./places { Place }
 
@@ -116,83 +116,4 @@ fn places_of_member(member: Member, parent: Place) -> List<Place> {
       [parent.member(choice.key)] + brought.flat_map(inner => places_of_member(inner, parent))
     }
   }
-}
-
-// Visits the complete settings of every combination. The last variation changes fastest. Linked
-// variations must have equal lengths, and no run may get a key twice.
-pub fn Template.for_each_combination<E>(self, visit: fn(Tree) fails E) {
-  var odometer = Odometer {}
-  loop {
-    visit(fill_in(self, edit odometer))
-    if not odometer.advance() { return }
-  }
-}
-
-fn fill_in(template: Template, edit odometer: Odometer) -> Tree {
-  match template {
-    :fixed(value) => value
-    :list(items) => :list(items.map(item => fill_in(item, edit odometer)))
-    :object(members) => {
-      var object = json.from_members([])
-      add_members(edit object, members, edit odometer)
-      object
-    }
-    :vary(variation) => {
-      position = odometer.pick(variation.values.size, variation.link)
-      fill_in(variation.values[position], edit odometer)
-    }
-  }
-}
-
-fn add_members(edit object: Tree, members: [Member], edit odometer: Odometer) {
-  for member in members {
-    match member {
-      :parameter(key, value) => _ = object.put(key, fill_in(value, edit odometer))
-      :choice(choice) => {
-        chosen = choice.alternatives[odometer.pick(choice.alternatives.size, link: none)]
-        _ = object.put(choice.key, :text(chosen.name))
-        add_members(edit object, chosen.members, edit odometer)
-      }
-    }
-  }
-}
-
-// Counts through the combinations. A variation gets a wheel only when a run reaches it, which is
-// why one inside an unchosen alternative can't multiply the runs.
-type Odometer {
-  wheels: List<Wheel> = [],
-  wheels_read: Size = 0,
-  link_positions: Map<Text, Size> = Map(),
-}
-
-type Wheel { position: Size, size: Size } where position < size
-
-// Returns which of `size` options the current combination takes.
-fn Odometer.pick(edit self, size: Size, link: Text?) -> Size {
-  // A link takes one position, and no later pick in this combination moves it.
-  claim if link is some(linked) { @link_positions.get(linked) == result }
-  claim every linked, taken in old @link_positions { @link_positions.get(linked) == taken }
-
-  name = link else return @read_wheel(size)
-  if @link_positions.get(name) is some(settled) { return settled }
-  position = @read_wheel(size)
-  @link_positions[name] = position
-  position
-}
-
-fn Odometer.read_wheel(edit self, size: Size) -> Size {
-  if @wheels_read == @wheels.size { @wheels.push(Wheel { position: 0, size }) }
-  @wheels_read += 1
-  @wheels[@wheels_read - 1].position
-}
-
-// Moves to the next combination, or returns false after the last. The wheels after the one that
-// turns are dropped, since its new position may lead to different variations.
-fn Odometer.advance(edit self) -> Bool {
-  turning = @wheels.find_last_where(wheel => wheel.position + 1 < wheel.size) else return false
-  @wheels[turning].position += 1
-  @wheels.truncate(turning + 1)
-  @wheels_read = 0
-  @link_positions.clear()
-  true
 }

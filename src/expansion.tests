@@ -1,11 +1,11 @@
+import ./templates { Alternative, Choice, Variation }
+
 fn vary(numbers: [Int], link: Text? = none) -> Template {
   :vary(Variation { values: numbers.map(number => Template.fixed(json.from_int(number))), link })
 }
 
 fn combinations(template: Template) -> Text {
-  var found = List<Text>()
-  template.for_each_combination(run => found.push(run.json()))
-  found.join(" ")
+  Combinations(template).map(run => run.json()).join(" ")
 }
 
 test "settings with no variations are one run" { expect combinations(:object([])) == `{}` }
