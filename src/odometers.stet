@@ -1,21 +1,34 @@
 // Counts through the combinations. A variation gets a wheel only when a run reaches it, which is
 // why one inside an unchosen alternative can't multiply the runs.
+import ./combinations { Pick, are_in_step }
 
 pub type Odometer {
   // The positions that the first wheels take. Any after those start from 0.
   starts: List<Size> = [],
   wheels: List<Wheel> = [],
   link_positions: Map<Text, Size> = Map(),
+  // The picks that the current combination has made so far.
+  pub readonly picks: ProofOnly<List<Pick>> = proof_only([]),
 }
+  claim are_in_step(@picks)
+  claim every pick in @picks {
+    if pick.link is some(link) { @link_positions.get(link) == pick.position }
+  }
 
 // A follower takes its position from an earlier wheel with the same link, and never turns by
 // itself.
 type Wheel { position: Size, size: Size, is_follower: Bool } where position < size
 
-pub fn Odometer.new() -> Odometer { Odometer {} }
+pub fn Odometer.new() -> Odometer {
+  claim result.picks.is_empty()
+
+  Odometer {}
+}
 
 // Returns which of `size` options the current combination takes.
 pub fn Odometer.pick(edit self, size: Size, link: Text?) -> Size {
+  claim result < size and @picks == old @picks + [Pick { position: result, size, link }]
+
   // A link takes one position, and no later pick in this combination moves it.
   claim if link is some(linked) { @link_positions.get(linked) == result }
   claim every linked, taken in old @link_positions { @link_positions.get(linked) == taken }
@@ -27,12 +40,15 @@ pub fn Odometer.pick(edit self, size: Size, link: Text?) -> Size {
   }
 
   @wheels.push(Wheel { position, size, is_follower })
+  @picks = proof_only(@picks + [Pick { position, size, link }])
   position
 }
 
 // Moves to the next combination, or returns false after the last. The wheels after the one that
 // turns are dropped, since its new position may lead to different variations.
 pub fn Odometer.advance(edit self) -> Bool {
+  claim if result { @picks.is_empty() }
+
   turning = @wheels.find_last_where(
     wheel => not wheel.is_follower and wheel.position + 1 < wheel.size
   ) else return false
@@ -40,5 +56,6 @@ pub fn Odometer.advance(edit self) -> Bool {
   @starts[turning] += 1
   @wheels.clear()
   @link_positions.clear()
+  @picks = proof_only([])
   true
 }
