@@ -5,6 +5,7 @@ import ./combinations {
   members_give,
 }
 import ./odometers { Odometer }
+import ./ordering { is_one_turn_on, precedes }
 import ./templates { Member, Template, can_set, has_no_clash, has_no_clash_inside, keys_are_apart }
 
 // Gives the complete settings of every combination. The last variation changes fastest. Linked
@@ -12,13 +13,90 @@ import ./templates { Member, Template, can_set, has_no_clash, has_no_clash_insid
 pub type Combinations {
   pub readonly template: read Template,
   odometer: Odometer,
-  is_done: Bool,
+  pub readonly is_done: Bool,
   // All that `next` has returned.
   pub readonly given: ProofOnly<List<Combination>>,
 }
   claim has_no_clash(@template)
-  claim @is_done or @odometer.picks.is_empty()
+  // It gives only combinations, each at most once, and isn't done until it has given them all.
   claim every combination in @given { is_combination(@template, combination) }
+  claim every later in 0..@given.size {
+    every earlier in 0..later { @given[earlier].picks != @given[later].picks }
+  }
+  claim if @is_done { has_all(@given, @template) }
+  // Until then, it has given all those before the one that the odometer is set to.
+  claim are_in_order(@given)
+  claim @is_done or (@odometer.picks.is_empty() and goes_up_to(@given, @template, @odometer.starts))
+
+pub spec fn has_all(given: [Combination], template: Template) -> Bool {
+  every wanted: Combination {
+    if is_combination(template, wanted) {
+      any found in given { found.picks == wanted.picks }
+    }
+  }
+}
+
+pub spec fn are_in_order(given: [Combination]) -> Bool {
+  every later in 0..given.size {
+    every earlier in 0..later { precedes(given[earlier].picks, given[later].picks) }
+  }
+}
+
+spec fn goes_up_to(given: [Combination], template: Template, starts: [Size]) -> Bool {
+  last = given.last() else return starts.is_empty()
+  is_one_turn_on(last.picks, starts) and has_all_until(given, template, last)
+}
+
+spec fn has_all_until(given: [Combination], template: Template, last: Combination) -> Bool {
+  every wanted: Combination {
+    if is_combination(template, wanted) {
+      precedes(last.picks, wanted.picks) or any found in given { found.picks == wanted.picks }
+    }
+  }
+}
+
+proof fn is_the_next(given: [Combination], template: Template, starts: [Size], next: Combination) {
+  require every found in given { is_combination(template, found) }
+  require are_in_order(given), goes_up_to(given, template, starts)
+  require is_combination(template, next), ordering.start_from(next.picks, starts)
+  claim are_in_order(given + [next]) and has_all_until(given + [next], template, next)
+  claim if ordering.is_last(next.picks) { has_all(given + [next], template) }
+
+  prove every wanted: Combination {
+    if is_combination(template, wanted) {
+      precedes(next.picks, wanted.picks)
+        or next.picks == wanted.picks
+        or any found in given { found.picks == wanted.picks }
+    }
+  } by {
+    ordering.combinations_are_comparable(template, wanted.picks, wanted.run, next.picks, next.run)
+    prove precedes(next.picks, wanted.picks)
+      or next.picks == wanted.picks
+      or precedes(wanted.picks, next.picks)
+    if given.last() is some(last) {
+      ordering.combinations_are_comparable(template, last.picks, last.run, next.picks, next.run)
+      ordering.a_turn_skips_nothing(last.picks, starts, next.picks, wanted.picks)
+    } else {
+      ordering.nothing_precedes_the_first(next.picks, wanted.picks)
+    }
+  }
+
+  prove every wanted: Combination {
+    if is_combination(template, wanted) and ordering.is_last(next.picks) {
+      not precedes(next.picks, wanted.picks)
+    }
+  } by {
+    ordering.nothing_follows_the_last(next.picks, wanted.picks)
+  }
+
+  if given.last() is some(last) {
+    ordering.combinations_are_comparable(template, last.picks, last.run, next.picks, next.run)
+    ordering.a_turn_goes_forward(last.picks, starts, next.picks)
+    prove every at in 0..given.size - 1 { precedes(given[at].picks, next.picks) } by {
+      ordering.order_is_transitive(given[at].picks, last.picks, next.picks)
+    }
+  }
+}
 
 pub fn Combinations.new(template: Template) -> Combinations {
   proved require has_no_clash(template)
@@ -34,12 +112,14 @@ pub Combinations is Iterator {
       some(run) => @given.last() is some(last)
         and identical(last.run, run)
         and identical(@given, old @given + [last])
-      none => identical(@given, old @given)
+      none => @is_done and identical(@given, old @given)
     }
 
     if @is_done { return none }
     run = fill_in(@template, edit @odometer)
-    @given = proof_only(@given + [Combination { picks: @odometer.picks, run }])
+    spec found = Combination { picks: @odometer.picks, run }
+    proof is_the_next(@given, @template, @odometer.starts, found)
+    @given = proof_only(@given + [found])
     @is_done = not @odometer.advance()
     run
   }
@@ -53,7 +133,7 @@ spec fn picks_since(before: Odometer, after: Odometer) -> [Pick] {
 }
 
 spec fn goes_on(before: Odometer, after: Odometer) -> Bool {
-  before.picks.is_prefix_of(after.picks)
+  before.picks.is_prefix_of(after.picks) and before.starts == after.starts
 }
 
 fn fill_in(template: Template, edit odometer: Odometer) -> Tree {

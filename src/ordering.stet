@@ -1,0 +1,313 @@
+// The order in which an odometer counts, and why it passes over no combination.
+import json { Tree }
+import ./combinations {
+  Field, Pick, are_in_step, gives, items_give, member_gives, members_give, weight, weight_of,
+  weight_of_all,
+}
+import ./templates { Member, Template }
+
+// The two make the same picks up to here, and then take different positions in the same variation.
+pub spec fn fork_at(first: [Pick], second: [Pick], at: Int) -> Bool {
+  0 <= at < min(first.size, second.size)
+    and (every earlier in 0..at { first[earlier] == second[earlier] })
+    and first[at].size == second[at].size
+    and first[at].link == second[at].link
+    and first[at].position != second[at].position
+}
+
+pub spec fn precedes(first: [Pick], second: [Pick]) -> Bool {
+  any at in 0..first.size {
+    fork_at(first, second, at) and first[at].position < second[at].position
+  }
+}
+
+pub spec fn are_comparable(first: [Pick], second: [Pick]) -> Bool {
+  first == second or any at in 0..first.size { fork_at(first, second, at) }
+}
+
+// An earlier pick has the same link, and so has settled this one's position.
+pub spec fn is_follower(picks: [Pick], at: Int) -> Bool {
+  require 0 <= at < picks.size
+
+  picks[at].link is not none and any earlier in 0..at { picks[earlier].link == picks[at].link }
+}
+
+pub spec fn can_turn(picks: [Pick], at: Int) -> Bool {
+  require 0 <= at < picks.size
+
+  not is_follower(picks, at) and picks[at].position + 1 < picks[at].size
+}
+
+pub spec fn is_last(picks: [Pick]) -> Bool {
+  every at in 0..picks.size { not can_turn(picks, at) }
+}
+
+// Each pick that's free takes its position from `starts`, or 0 once those run out.
+pub spec fn start_from(picks: [Pick], starts: [Size]) -> Bool {
+  every at in 0..picks.size {
+    is_follower(picks, at) or picks[at].position == (starts.get(at) else 0)
+  }
+}
+
+// `starts` turns the last pick that can turn, and keeps the ones before it.
+pub spec fn is_one_turn_on(picks: [Pick], starts: [Size]) -> Bool {
+  turning = starts.size - 1
+  0 <= turning < picks.size
+    and can_turn(picks, turning)
+    and starts[turning] == picks[turning].position + 1
+    and (every at in 0..turning { starts[at] == picks[at].position })
+    and every at in turning + 1..picks.size { not can_turn(picks, at) }
+}
+
+pub proof fn forks_are_free(first: [Pick], second: [Pick], at: Int) {
+  require are_in_step(first), are_in_step(second), fork_at(first, second, at)
+  claim not is_follower(first, at) and not is_follower(second, at)
+}
+
+pub proof fn nothing_precedes_the_first(first: [Pick], other: [Pick]) {
+  require are_in_step(first), are_in_step(other), start_from(first, [])
+  claim not precedes(other, first)
+
+  prove every at in 0..other.size {
+    if fork_at(other, first, at) { first[at].position == 0 }
+  } by {
+    forks_are_free(other, first, at)
+  }
+}
+
+pub proof fn nothing_follows_the_last(last: [Pick], other: [Pick]) {
+  require are_in_step(last), are_in_step(other), is_last(last)
+  claim not precedes(last, other)
+
+  prove every at in 0..last.size {
+    if fork_at(last, other, at) { not is_follower(last, at) }
+  } by {
+    forks_are_free(last, other, at)
+  }
+}
+
+pub proof fn a_turn_goes_forward(last: [Pick], starts: [Size], next: [Pick]) {
+  require are_in_step(last), are_in_step(next), are_comparable(last, next)
+  require is_one_turn_on(last, starts), start_from(next, starts)
+  claim fork_at(last, next, starts.size - 1)
+    and next[starts.size - 1].position == last[starts.size - 1].position + 1
+
+  prove every at in 0..last.size {
+    if fork_at(last, next, at) { not is_follower(next, at) }
+  } by {
+    forks_are_free(last, next, at)
+  }
+}
+
+pub proof fn a_turn_skips_nothing(last: [Pick], starts: [Size], next: [Pick], other: [Pick]) {
+  require are_in_step(last), are_in_step(next), are_in_step(other), are_comparable(last, next)
+  require is_one_turn_on(last, starts), start_from(next, starts)
+  claim not (precedes(last, other) and precedes(other, next))
+
+  a_turn_goes_forward(last, starts, next)
+  prove every at in 0..last.size {
+    if fork_at(last, other, at) { not is_follower(last, at) }
+  } by {
+    forks_are_free(last, other, at)
+  }
+
+  prove every at in 0..other.size {
+    if fork_at(other, next, at) { not is_follower(next, at) }
+  } by {
+    forks_are_free(other, next, at)
+  }
+}
+
+pub proof fn order_is_transitive(first: [Pick], second: [Pick], third: [Pick]) {
+  require precedes(first, second), precedes(second, third)
+  claim precedes(first, third)
+}
+
+// Which variation a run reaches next depends only on the picks that it has made so far.
+pub proof fn combinations_are_comparable(
+  template: Template,
+  first: [Pick],
+  first_value: Tree,
+  second: [Pick],
+  second_value: Tree,
+) {
+  require gives(template, first, first_value), gives(template, second, second_value)
+  decreases weight(template)
+  claim are_comparable(first, second)
+
+  if template is :list(items) and first_value is :list(firsts) and second_value is :list(seconds) {
+    items_are_comparable(items, first, firsts, second, seconds)
+  }
+
+  if template is :object(members) {
+    members_are_comparable(
+      members,
+      first,
+      combinations.fields_of(first_value),
+      second,
+      combinations.fields_of(second_value),
+    )
+  }
+
+  if template is :vary(variation) {
+    if first[0] == second[0] {
+      combinations_are_comparable(
+        variation.values[first[0].position],
+        first[1..],
+        first_value,
+        second[1..],
+        second_value,
+      )
+    }
+
+    after_one_pick(first, second)
+  }
+}
+
+proof fn items_are_comparable(
+  items: [Template],
+  first: [Pick],
+  firsts: [Tree],
+  second: [Pick],
+  seconds: [Tree],
+) {
+  require items_give(items, first, firsts), items_give(items, second, seconds)
+  decreases 1 + items.sum(item => weight(item))
+  claim are_comparable(first, second)
+
+  if items.is_empty() { return }
+  last = items.size - 1
+  prove every cut in 0..=first.size {
+    every other_cut in 0..=second.size {
+      if items_give(items[..last], first[..cut], firsts[..last])
+          and gives(items[last], first[cut..], firsts[last])
+          and items_give(items[..last], second[..other_cut], seconds[..last])
+          and gives(items[last], second[other_cut..], seconds[last]) {
+        are_comparable(first, second)
+      }
+    }
+  } by {
+    items_are_comparable(
+      items[..last],
+      first[..cut],
+      firsts[..last],
+      second[..other_cut],
+      seconds[..last],
+    )
+    combinations_are_comparable(
+      items[last],
+      first[cut..],
+      firsts[last],
+      second[other_cut..],
+      seconds[last],
+    )
+    by_halves(first, cut, second, other_cut)
+  }
+}
+
+proof fn members_are_comparable(
+  members: [Member],
+  first: [Pick],
+  firsts: [Field],
+  second: [Pick],
+  seconds: [Field],
+) {
+  require members_give(members, first, firsts), members_give(members, second, seconds)
+  decreases 1 + weight_of_all(members)
+  claim are_comparable(first, second)
+
+  if members.is_empty() { return }
+  last = members.size - 1
+  prove every cut in 0..=first.size {
+    every count in 0..=firsts.size {
+      every other_cut in 0..=second.size {
+        every other_count in 0..=seconds.size {
+          if members_give(members[..last], first[..cut], firsts[..count])
+              and member_gives(members[last], first[cut..], firsts[count..])
+              and members_give(members[..last], second[..other_cut], seconds[..other_count])
+              and member_gives(members[last], second[other_cut..], seconds[other_count..]) {
+            are_comparable(first, second)
+          }
+        }
+      }
+    }
+  } by {
+    members_are_comparable(
+      members[..last],
+      first[..cut],
+      firsts[..count],
+      second[..other_cut],
+      seconds[..other_count],
+    )
+    member_is_comparable(
+      members[last],
+      first[cut..],
+      firsts[count..],
+      second[other_cut..],
+      seconds[other_count..],
+    )
+    by_halves(first, cut, second, other_cut)
+  }
+}
+
+proof fn member_is_comparable(
+  member: Member,
+  first: [Pick],
+  firsts: [Field],
+  second: [Pick],
+  seconds: [Field],
+) {
+  require member_gives(member, first, firsts), member_gives(member, second, seconds)
+  decreases weight_of(member)
+  claim are_comparable(first, second)
+
+  if member is :parameter(_, value) {
+    combinations_are_comparable(value, first, firsts[0].value, second, seconds[0].value)
+  }
+
+  if member is :choice(choice) {
+    if first[0] == second[0] {
+      members_are_comparable(
+        choice.alternatives[first[0].position].members,
+        first[1..],
+        firsts[1..],
+        second[1..],
+        seconds[1..],
+      )
+    }
+
+    after_one_pick(first, second)
+  }
+}
+
+proof fn after_one_pick(first: [Pick], second: [Pick]) {
+  require first.size > 0,
+    second.size > 0,
+    first[0].size == second[0].size,
+    first[0].link == second[0].link
+  require first[0] != second[0] or are_comparable(first[1..], second[1..])
+  claim are_comparable(first, second)
+
+  if first[0] == second[0] {
+    by_halves(first, 1, second, 1)
+  } else {
+    prove fork_at(first, second, 0)
+  }
+}
+
+proof fn by_halves(first: [Pick], cut: Int, second: [Pick], other_cut: Int) {
+  require 0 <= cut <= first.size, 0 <= other_cut <= second.size
+  require are_comparable(first[..cut], second[..other_cut]),
+    are_comparable(first[cut..], second[other_cut..])
+  claim are_comparable(first, second)
+
+  prove every at in 0..cut {
+    if fork_at(first[..cut], second[..other_cut], at) { fork_at(first, second, at) }
+  }
+
+  if first[..cut] == second[..other_cut] {
+    prove every at in 0..first.size - cut {
+      if fork_at(first[cut..], second[cut..], at) { fork_at(first, second, cut + at) }
+    }
+  }
+}
