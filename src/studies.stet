@@ -1,5 +1,6 @@
 // Collects the distinct runs that a settings file asks for.
 import json { Tree }
+import ./combinations { Combination, is_combination }
 import ./exclusions { Rule }
 import ./expansion { Combinations }
 import ./settings { Settings }
@@ -15,10 +16,50 @@ pub type Study {
 }
 
 pub fn expand(settings: Settings) -> Study {
-  var study = Study { idle_rules: settings.rules }
-  for combination in Combinations(settings.template) { study.offer(combination, settings.rules) }
+  // Each run is one of the template's combinations, and no rule matches it.
+  claim every identity, spelled in result.runs {
+    any found: Combination {
+      is_combination(settings.template, found)
+        and not is_excluded(found.run, settings.rules)
+        and identity == values.identity(found.run)
+        and spelled == found.run.json()
+    }
+  }
+
+  // However the picks are made, their run is in the study unless a rule matches it.
+  claim every wanted: Combination {
+    if is_combination(settings.template, wanted) {
+      any found: Combination {
+        is_combination(settings.template, found)
+          and found.picks == wanted.picks
+          and (is_excluded(found.run, settings.rules)
+            or result.runs.has(values.identity(found.run)))
+      }
+    }
+  }
+
+  var study = Study { idle_rules: settings.rules }, all = Combinations(settings.template)
+  while all.next() is some(combination) {
+    invariant identical(all.template, settings.template)
+    invariant every identity, spelled in study.runs {
+      any found in all.given {
+        not is_excluded(found.run, settings.rules)
+          and identity == values.identity(found.run)
+          and spelled == found.run.json()
+      }
+    }
+
+    invariant every found in all.given {
+      is_excluded(found.run, settings.rules) or study.runs.has(values.identity(found.run))
+    }
+
+    study.offer(combination, settings.rules)
+  }
+
   study
 }
+
+spec fn is_excluded(run: Tree, rules: [Rule]) -> Bool { rules.any(rule => rule.matches(run)) }
 
 fn Study.offer(edit self, combination: Tree, rules: [Rule]) {
   // The combination joins the study exactly when no rule matches it, and nothing else comes or
@@ -28,6 +69,10 @@ fn Study.offer(edit self, combination: Tree, rules: [Rule]) {
       == ((old @runs).has(other)
         or (other == values.identity(combination)
           and not rules.any(rule => rule.matches(combination))))
+  }
+
+  claim every identity, spelled in @runs {
+    spelled == ((old @runs).get(identity) else combination.json())
   }
 
   if rules.any(rule => rule.matches(combination)) {
