@@ -1,0 +1,113 @@
+// Decides when two JSON numbers are equal, however they're spelled. Nothing is rounded.
+
+// Two numbers are equal if they have the same digit at every power of ten, and the same sign unless
+// they're zero.
+pub spec fn are_equal(first: [u8], second: [u8]) -> Bool {
+  every power: Power {
+    digit_at(first, power.value) == digit_at(second, power.value)
+      and (digit_at(first, power.value) == '0' or first.starts_with("-") == second.starts_with("-"))
+  }
+}
+
+spec data Power { value: Int }
+
+// The digit that counts this power of ten, in a number such as -12.5e3.
+spec fn digit_at(number: [u8], power: Int) -> u8 {
+  end = number.find_where(byte => byte is 'e' | 'E') else number.size
+  exponent = if end == number.size { 0 } else { parsed_int(number[end + 1..]) else 0 }
+  (whole, fraction) = number[Int(number.starts_with("-"))..end].cut('.')
+  (whole + (fraction else [])).get(whole.size - 1 + exponent - power) else '0'
+}
+
+// A number's digits, with no zero at either end, and the power of ten that the first one counts.
+pub data Scientific { is_negative: Bool, digits: List<u8>, power: Int }
+
+// Any zero has no digits, no sign and a power of 0.
+pub fn scientific(number: [u8]) -> Scientific {
+  claim is_form_of(result, number)
+
+  end = number.find_where(byte => byte is 'e' | 'E') else number.size
+  exponent = if end == number.size {
+    0
+  } else {
+    number[end + 1..].to_int() else panic("parse refuses an exponent that's too long")
+  }
+
+  is_negative = number.starts_with("-")
+  (whole, fraction) = number[Int(is_negative)..end].cut('.')
+  var digits = concat([whole, fraction else []])
+  spec written = digits
+  prove every power: Power {
+    digit_at(number, power.value) == (written.get(whole.size - 1 + exponent - power.value) else '0')
+  }
+
+  first = digits.find_where(digit => digit != '0')
+    else return Scientific { is_negative: false, digits: [], power: 0 }
+  last = digits.find_last_where(digit => digit != '0') else panic("there's a first")
+  digits.truncate(last + 1)
+  digits.remove_range(0, first)
+  prove digits == written[first..last + 1]
+  Scientific { is_negative, digits, power: whole.size - 1 + exponent - first }
+}
+
+pub spec fn is_form_of(form: Scientific, number: [u8]) -> Bool {
+  (every power: Power {
+    digit_at(number, power.value) == (form.digits.get(form.power - power.value) else '0')
+  })
+    and if form.digits.is_empty() {
+      not form.is_negative and form.power == 0
+    } else {
+      form.is_negative == number.starts_with("-")
+        and form.digits.first() != '0'
+        and form.digits.last() != '0'
+    }
+}
+
+pub proof fn equal_numbers_have_one_form(
+  first: [u8],
+  first_form: Scientific,
+  second: [u8],
+  second_form: Scientific,
+) {
+  require is_form_of(first_form, first), is_form_of(second_form, second)
+  claim (first_form == second_form) == are_equal(first, second)
+
+  if are_equal(first, second) {
+    has_the_digits_of(first, first_form, second, second_form)
+    has_the_digits_of(second, second_form, first, first_form)
+    prove first_form.digits.size == second_form.digits.size
+      and first_form.power == second_form.power
+    prove first_form.digits == second_form.digits
+  }
+}
+
+proof fn has_the_digits_of(
+  first: [u8],
+  first_form: Scientific,
+  second: [u8],
+  second_form: Scientific,
+) {
+  require is_form_of(first_form, first), is_form_of(second_form, second), are_equal(first, second)
+  claim every at, digit in first_form.digits {
+    digit == (second_form.digits.get(second_form.power - first_form.power + at) else '0')
+      and (digit == '0' or first_form.is_negative == second_form.is_negative)
+  } by {
+    at_one_power(first, first_form, second, second_form, Power { value: first_form.power - at })
+  }
+}
+
+proof fn at_one_power(
+  first: [u8],
+  first_form: Scientific,
+  second: [u8],
+  second_form: Scientific,
+  power: Power,
+) {
+  require is_form_of(first_form, first), is_form_of(second_form, second), are_equal(first, second)
+
+  spec digit = first_form.digits.get(first_form.power - power.value) else '0'
+  claim digit == (second_form.digits.get(second_form.power - power.value) else '0')
+  claim digit == '0' or first_form.is_negative == second_form.is_negative
+
+  prove digit_at(first, power.value) == digit_at(second, power.value)
+}
