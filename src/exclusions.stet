@@ -1,13 +1,19 @@
 // The rules under $exclude, which leave combinations out of a study.
 import json { Tree }
 import ./places { Place }
-import ./values { Identity, mistake }
+import ./values { mistake }
+import ./identities
 
 // A rule excludes the runs that meet all of its conditions. Its place is where it was written.
 pub type Rule { pub readonly place: Place, conditions: List<Condition> }
 
 type Condition { parameter: Place, check: Check }
-type Check = one_of(List<Identity>) | none_of(List<Identity>) | compared(Comparison, Bound)
+
+type Check =
+  | one_of(List<identities.Identity>)
+  | none_of(List<identities.Identity>)
+  | compared(Comparison, Bound)
+
 type Comparison = above | at_least | below | at_most
 type Bound = number(json.Number) | parameter(Place)
 
@@ -17,8 +23,8 @@ pub fn Rule.matches(self, run: Tree) -> Bool { @conditions.all(condition => cond
 fn Condition.holds(self, run: Tree) -> Bool {
   value = @parameter.value_in(run) else return false
   match @check {
-    :one_of(listed) => listed.has(values.identity(value))
-    :none_of(listed) => not listed.has(values.identity(value))
+    :one_of(listed) => listed.has(identities.identity(value))
+    :none_of(listed) => not listed.has(identities.identity(value))
     :compared(comparison, bound) => value is :number(number)
       and bound.number_in(run) is some(limit)
       and comparison.accepts(values.compare(number, limit))
@@ -84,13 +90,13 @@ fn read_checks(written: Tree, place: Place, parameters: Parameters) -> List<Chec
 }
 
 // No run has a mark in it, so the runs that such a value was meant to exclude would get numbers.
-fn read_value(written: Tree, place: Place) -> Identity {
+fn read_value(written: Tree, place: Place) -> identities.Identity {
   if mark_inside(written) is some(mark) {
     advice = "so name its parameter by its whole path"
     fail mistake(place, "{json.quote(mark)} can't be inside a value, {advice}")
   }
 
-  values.identity(written)
+  identities.identity(written)
 }
 
 fn mark_inside(value: Tree) -> Text? {

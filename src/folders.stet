@@ -6,6 +6,7 @@ import ./list_file
 import ./run_lists { Run, RunList, file_name }
 import ./tables
 import ./values { Mistake }
+import ./identities
 
 pub const list_name = "runs.json"
 const table_name = "runs.csv"
@@ -69,7 +70,7 @@ pub spec fn was_found_free(run: Run) -> Bool {
 fn has_settings(contents: [u8], run: Run) -> Bool {
   source = contents.utf8() else return false
   found = values.parse(source) catch Mistake(_) { return false }
-  values.identity(found) == values.identity(run.settings())
+  identities.identity(found) == identities.identity(run.settings())
 }
 
 pub fn save_list(folder: io.Folder, list: RunList) {

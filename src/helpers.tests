@@ -1,6 +1,7 @@
-import ./values { Identity }
+import ./values
+import ./identities
 
 // The runs that a study would ask for, if it expanded to these JSON texts.
-pub fn wanting(sources: [Text]) -> Map<Identity, Text> {
-  Map.of(sources.map(source => values.parse(source)), run => (values.identity(run), run.json()))
+pub fn wanting(sources: [Text]) -> Map<identities.Identity, Text> {
+  Map.of(sources.map(source => values.parse(source)), run => (identities.identity(run), run.json()))
 }

@@ -2,6 +2,7 @@
 import json { Json }
 import ./run_lists { Number, Run, RunList }
 import ./values { Mistake }
+import ./identities
 
 data SavedList { runs: List<SavedRun> }
 SavedList is Json { is_saved = true }
@@ -30,7 +31,7 @@ pub fn decode(source: Str) -> RunList {
       fail Mistake { message: "run {run.number}: {e.message}" }
     }
 
-    list.restore(values.identity(settings), Run {
+    list.restore(identities.identity(settings), Run {
       number: run.number,
       batch: run.batch,
       is_pending: run.pending,

@@ -4,11 +4,11 @@ import ./combinations { Combination, is_combination }
 import ./exclusions { Rule }
 import ./expansion { Combinations }
 import ./settings { Settings }
-import ./values { Identity }
+import ./identities
 
 pub type Study {
   // Each run's JSON, as the first of its combinations spelled it, in the order of expansion.
-  pub readonly runs: Map<Identity, Text> = Map(),
+  pub readonly runs: Map<identities.Identity, Text> = Map(),
   pub readonly excluded_count: Int = 0,
   pub readonly duplicate_count: Int = 0,
   // The rules that have matched nothing, which is often a slip.
@@ -21,7 +21,7 @@ pub fn expand(settings: Settings) -> Study {
     any found: Combination {
       is_combination(settings.template, found)
         and not is_excluded(found.run, settings.rules)
-        and identity == values.identity(found.run)
+        and identity == identities.identity(found.run)
         and spelled == found.run.json()
     }
   }
@@ -33,7 +33,7 @@ pub fn expand(settings: Settings) -> Study {
         is_combination(settings.template, found)
           and found.picks == wanted.picks
           and (is_excluded(found.run, settings.rules)
-            or result.runs.has(values.identity(found.run)))
+            or result.runs.has(identities.identity(found.run)))
       }
     }
   }
@@ -44,13 +44,13 @@ pub fn expand(settings: Settings) -> Study {
     invariant every identity, spelled in study.runs {
       any found in all.given {
         not is_excluded(found.run, settings.rules)
-          and identity == values.identity(found.run)
+          and identity == identities.identity(found.run)
           and spelled == found.run.json()
       }
     }
 
     invariant every found in all.given {
-      is_excluded(found.run, settings.rules) or study.runs.has(values.identity(found.run))
+      is_excluded(found.run, settings.rules) or study.runs.has(identities.identity(found.run))
     }
 
     study.offer(combination, settings.rules)
@@ -64,10 +64,10 @@ spec fn is_excluded(run: Tree, rules: [Rule]) -> Bool { rules.any(rule => rule.m
 fn Study.offer(edit self, combination: Tree, rules: [Rule]) {
   // The combination joins the study exactly when no rule matches it, and nothing else comes or
   // goes.
-  claim every other: Identity {
+  claim every other: identities.Identity {
     @runs.has(other)
       == ((old @runs).has(other)
-        or (other == values.identity(combination)
+        or (other == identities.identity(combination)
           and not rules.any(rule => rule.matches(combination))))
   }
 
@@ -81,6 +81,6 @@ fn Study.offer(edit self, combination: Tree, rules: [Rule]) {
     return
   }
 
-  identity = values.identity(combination)
+  identity = identities.identity(combination)
   if @runs.has(identity) { @duplicate_count += 1 } else { @runs[identity] = combination.json() }
 }

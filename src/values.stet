@@ -9,14 +9,6 @@ pub fn mistake(place: Place, reason: Str) -> Mistake {
   Mistake { message: if place.name.is_empty() { "{reason}" } else { "{place.name}: {reason}" } }
 }
 
-// Two values have the same identity exactly when they're equal, whatever the order of their keys
-// and the spelling of their numbers. Nothing is rounded.
-pub type Identity = distinct Text
-
-pub fn identity(value: Tree) -> Identity {
-  Identity(json.normalize(value.json()) catch e { panic("a tree isn't valid JSON: {e}") })
-}
-
 // Returns -1, 0 or 1 if the first number is below, equal to or above the second.
 pub fn compare(first: json.Number, second: json.Number) -> Int {
   first.compare(second) else panic("parse refuses numbers that can't be compared")

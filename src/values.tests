@@ -1,4 +1,8 @@
-fn are_equal(first: Str, second: Str) -> Bool { identity(parse(first)) == identity(parse(second)) }
+import ./identities
+
+fn are_equal(first: Str, second: Str) -> Bool {
+  identities.identity(parse(first)) == identities.identity(parse(second))
+}
 
 test "key order, decimal spelling and escapes make no difference" {
   expect are_equal(`{"a": 1, "b": [{"c": 2, "d": 3}]}`, `{"b": [{"d": 3.0, "c": 2}], "a": 1}`)
