@@ -11,20 +11,40 @@ pub spec fn are_equal(first: [u8], second: [u8]) -> Bool {
 
 spec data Power { value: Int }
 
-// The digit that counts this power of ten, in a number such as -12.5e3.
+// The digit that counts this power of ten.
 spec fn digit_at(number: [u8], power: Int) -> u8 {
-  end = number.find_where(byte => byte is 'e' | 'E') else number.size
-  exponent = if end == number.size { 0 } else { parsed_int(number[end + 1..]) else 0 }
-  (whole, fraction) = number[Int(number.starts_with("-"))..end].cut('.')
-  (whole + (fraction else [])).get(whole.size - 1 + exponent - power) else '0'
+  written = as_written(number)
+  written.digits.get(written.power - power) else '0'
 }
 
-// A number's digits, with no zero at either end, and the power of ten that the first one counts.
+// The first digit counts ten to the `power`, so -12.5e3 has the digits 125 and a power of 4.
+pub spec data Form { is_negative: Bool, digits: List<u8>, power: Int }
+
+spec fn as_written(number: [u8]) -> Form {
+  end = number.find_where(byte => byte is 'e' | 'E') else number.size
+  exponent = if end == number.size { 0 } else { parsed_int(number[end + 1..]) else 0 }
+  is_negative = number.starts_with("-")
+  (whole, fraction) = number[Int(is_negative)..end].cut('.')
+  Form { is_negative, digits: whole + (fraction else []), power: whole.size - 1 + exponent }
+}
+
+// The form that has no zero at either end of its digits.
+pub spec fn shortest_form(number: [u8]) -> Form {
+  claim is_form_of(result, number)
+
+  written = as_written(number)
+  first = written.digits.find_where(digit => digit != '0')
+    else return Form { is_negative: false, digits: [], power: 0 }
+  last = written.digits.find_last_where(digit => digit != '0') else never
+  Form { ..written, digits: written.digits[first..=last], power: written.power - first }
+}
+
+// A number's shortest form. Any zero has no digits, no sign and a power of 0.
 pub data Scientific { is_negative: Bool, digits: List<u8>, power: Int }
 
-// Any zero has no digits, no sign and a power of 0.
 pub fn scientific(number: [u8]) -> Scientific {
-  claim is_form_of(result, number)
+  claim shortest_form(number)
+    == Form { is_negative: result.is_negative, digits: result.digits, power: result.power }
 
   end = number.find_where(byte => byte is 'e' | 'E') else number.size
   exponent = if end == number.size {
@@ -36,21 +56,15 @@ pub fn scientific(number: [u8]) -> Scientific {
   is_negative = number.starts_with("-")
   (whole, fraction) = number[Int(is_negative)..end].cut('.')
   var digits = concat([whole, fraction else []])
-  spec written = digits
-  prove every power: Power {
-    digit_at(number, power.value) == (written.get(whole.size - 1 + exponent - power.value) else '0')
-  }
-
   first = digits.find_where(digit => digit != '0')
     else return Scientific { is_negative: false, digits: [], power: 0 }
   last = digits.find_last_where(digit => digit != '0') else panic("there's a first")
   digits.truncate(last + 1)
   digits.remove_range(0, first)
-  prove digits == written[first..last + 1]
   Scientific { is_negative, digits, power: whole.size - 1 + exponent - first }
 }
 
-pub spec fn is_form_of(form: Scientific, number: [u8]) -> Bool {
+spec fn is_form_of(form: Form, number: [u8]) -> Bool {
   (every power: Power {
     digit_at(number, power.value) == (form.digits.get(form.power - power.value) else '0')
   })
@@ -63,15 +77,10 @@ pub spec fn is_form_of(form: Scientific, number: [u8]) -> Bool {
     }
 }
 
-pub proof fn equal_numbers_have_one_form(
-  first: [u8],
-  first_form: Scientific,
-  second: [u8],
-  second_form: Scientific,
-) {
-  require is_form_of(first_form, first), is_form_of(second_form, second)
-  claim (first_form == second_form) == are_equal(first, second)
+pub proof fn just_equal_numbers_share_a_form(first: [u8], second: [u8]) {
+  claim (shortest_form(first) == shortest_form(second)) == are_equal(first, second)
 
+  (first_form, second_form) = (shortest_form(first), shortest_form(second))
   if are_equal(first, second) {
     has_the_digits_of(first, first_form, second, second_form)
     has_the_digits_of(second, second_form, first, first_form)
@@ -81,12 +90,7 @@ pub proof fn equal_numbers_have_one_form(
   }
 }
 
-proof fn has_the_digits_of(
-  first: [u8],
-  first_form: Scientific,
-  second: [u8],
-  second_form: Scientific,
-) {
+proof fn has_the_digits_of(first: [u8], first_form: Form, second: [u8], second_form: Form) {
   require is_form_of(first_form, first), is_form_of(second_form, second), are_equal(first, second)
   claim every at, digit in first_form.digits {
     digit == (second_form.digits.get(second_form.power - first_form.power + at) else '0')
@@ -98,9 +102,9 @@ proof fn has_the_digits_of(
 
 proof fn at_one_power(
   first: [u8],
-  first_form: Scientific,
+  first_form: Form,
   second: [u8],
-  second_form: Scientific,
+  second_form: Form,
   power: Power,
 ) {
   require is_form_of(first_form, first), is_form_of(second_form, second), are_equal(first, second)

@@ -2,8 +2,10 @@ import ./identities
 
 type Disk = thin | thick | warped | barred | absent
 
+fn named(name: Str) -> identities.Identity { identities.identity(:text(name)) }
+
 fn wanting(disks: [Disk]) -> Map<identities.Identity, Text> {
-  Map.of(disks, disk => (identities.Identity("{disk.name}"), "{disk.name}"))
+  Map.of(disks, disk => (named("{disk.name}"), "{disk.name}"))
 }
 
 fn earlier(number: Number) -> Run { Run { number, batch: 0, is_pending: false, json: "" } }
@@ -21,15 +23,15 @@ test "however a study changes, a run's number is its rank of first appearance" (
     list.mark_written(wanting(disks))
     expect list.runs.size == seen.size
     for index, disk in seen {
-      expect list.runs.get(identities.Identity("{disk.name}"))?.number == index + 1
+      expect list.runs.get(named("{disk.name}"))?.number == index + 1
     }
   }
 }
 
 test "a gap in the earlier numbers isn't filled" {
   var list = RunList.new()
-  list.restore(identities.Identity("thin"), earlier(0))
-  list.restore(identities.Identity("thick"), earlier(7))
+  list.restore(named("thin"), earlier(0))
+  list.restore(named("thick"), earlier(7))
   wanted = wanting([:warped, :thin])
   list.add_new(wanted)
   expect list.due(wanted) == [Run { number: 8, batch: 1, is_pending: true, json: "warped" }]
@@ -45,16 +47,14 @@ test "a run that never got its file is due whenever it's wanted again" {
 
 test "a list can't repeat a number or a run, or count past the largest number" {
   var list = RunList.new()
-  list.restore(identities.Identity("thin"), earlier(1))
-  expect list.restore(identities.Identity("thick"), earlier(1)) fails Mistake {
-    message: "run 1 is listed twice",
-  }
+  list.restore(named("thin"), earlier(1))
+  expect list.restore(named("thick"), earlier(1)) fails Mistake { message: "run 1 is listed twice" }
 
-  expect list.restore(identities.Identity("thin"), earlier(2)) fails Mistake {
+  expect list.restore(named("thin"), earlier(2)) fails Mistake {
     message: "runs 1 and 2 have equal settings",
   }
 
-  list.restore(identities.Identity("thick"), earlier(Int.max_value()))
+  list.restore(named("thick"), earlier(Int.max_value()))
   expect list.add_new(wanting([:warped])) fails Mistake {
     message: "there's no number left after 9223372036854775807",
   }
