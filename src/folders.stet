@@ -15,6 +15,12 @@ const table_name = "runs.csv"
 pub data Conflict { name: Text, message: Text }
 
 pub fn load_list(folder: io.Folder) -> RunList {
+  // Numbering only starts afresh if there's no list, and never because it couldn't be read.
+  claim if succeeds {
+    io.Folder.read_text failed io.Error { reason: :missing, .. }
+      or (last list_file.decode returned decoded and identical(decoded, result))
+  }
+
   source = folder.read_text(list_name) catch io.Error { reason: :missing, .. } {
     return RunList.new()
   }

@@ -23,10 +23,21 @@ fn encode_run(run: Run) -> Text {
 
 // Identities aren't saved but worked out again, so the file can be reformatted or written by hand.
 pub fn decode(source: Str) -> RunList {
+  // The list has just the file's runs, each with its number, under the identity of its settings.
+  claim if succeeds {
+    any json.decode_saved<SavedList>(text) returned file {
+      text == source
+        and result.runs.size == file.runs.size
+        and every run in file.runs { is_restored(run, result) }
+    }
+  }
+
   var saved = json.decode_saved<SavedList>(source) catch e { fail values.json_mistake(e) }
   saved.runs.sort_by(run => run.number)
   var list = RunList.new()
-  for run in saved.runs {
+  for index, run in saved.runs {
+    invariant list.runs.size == index and every at in 0..index { is_restored(saved.runs[at], list) }
+
     settings = read_settings(run) catch e {
       fail Mistake { message: "run {run.number}: {e.message}" }
     }
@@ -40,6 +51,13 @@ pub fn decode(source: Str) -> RunList {
   }
 
   list
+}
+
+spec fn is_restored(saved: SavedRun, list: RunList) -> Bool {
+  settings = read_settings(saved) catch _ { return false }
+  list.runs.get(identities.identity(settings)) is some(run)
+    and run.number == saved.number
+    and run.is_pending == saved.pending
 }
 
 fn read_settings(run: SavedRun) -> json.Tree {

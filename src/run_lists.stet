@@ -67,7 +67,11 @@ pub spec fn adds_just(
 pub fn RunList.restore(edit self, identity: identities.Identity, take run: Run) {
   require run.number >= @last_number
   claim keeps_runs(old self, self)
-  claim if succeeds { @runs.get(identity) == old run }
+  claim if succeeds {
+    @runs.get(identity) == old run and @runs.size == (old @runs).size + 1
+  }
+
+  claim every other, earlier in old @runs { @runs.get(other) == earlier }
 
   if run.number == @last_number and not @runs.is_empty() {
     fail Mistake { message: "run {run.number} is listed twice" }
