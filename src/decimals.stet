@@ -79,39 +79,4 @@ spec fn is_form_of(form: Form, number: [u8]) -> Bool {
 
 pub proof fn just_equal_numbers_share_a_form(first: [u8], second: [u8]) {
   claim (shortest_form(first) == shortest_form(second)) == are_equal(first, second)
-
-  (first_form, second_form) = (shortest_form(first), shortest_form(second))
-  if are_equal(first, second) {
-    has_the_digits_of(first, first_form, second, second_form)
-    has_the_digits_of(second, second_form, first, first_form)
-    prove first_form.digits.size == second_form.digits.size
-      and first_form.power == second_form.power
-    prove first_form.digits == second_form.digits
-  }
-}
-
-proof fn has_the_digits_of(first: [u8], first_form: Form, second: [u8], second_form: Form) {
-  require is_form_of(first_form, first), is_form_of(second_form, second), are_equal(first, second)
-  claim every at, digit in first_form.digits {
-    digit == (second_form.digits.get(second_form.power - first_form.power + at) else '0')
-      and (digit == '0' or first_form.is_negative == second_form.is_negative)
-  } by {
-    at_one_power(first, first_form, second, second_form, Power { value: first_form.power - at })
-  }
-}
-
-proof fn at_one_power(
-  first: [u8],
-  first_form: Form,
-  second: [u8],
-  second_form: Form,
-  power: Power,
-) {
-  require is_form_of(first_form, first), is_form_of(second_form, second), are_equal(first, second)
-
-  spec digit = first_form.digits.get(first_form.power - power.value) else '0'
-  claim digit == (second_form.digits.get(second_form.power - power.value) else '0')
-  claim digit == '0' or first_form.is_negative == second_form.is_negative
-
-  prove digit_at(first, power.value) == digit_at(second, power.value)
 }

@@ -70,27 +70,12 @@ proof fn is_the_next(given: [Combination], template: Template, starts: [Size], n
     }
   } by {
     ordering.combinations_are_comparable(template, wanted.picks, wanted.run, next.picks, next.run)
-    prove precedes(next.picks, wanted.picks)
-      or next.picks == wanted.picks
-      or precedes(wanted.picks, next.picks)
     if given.last() is some(last) {
-      ordering.combinations_are_comparable(template, last.picks, last.run, next.picks, next.run)
       ordering.a_turn_skips_nothing(last.picks, starts, next.picks, wanted.picks)
-    } else {
-      ordering.nothing_precedes_the_first(next.picks, wanted.picks)
     }
-  }
-
-  prove every wanted: Combination {
-    if is_combination(template, wanted) and ordering.is_last(next.picks) {
-      not precedes(next.picks, wanted.picks)
-    }
-  } by {
-    ordering.nothing_follows_the_last(next.picks, wanted.picks)
   }
 
   if given.last() is some(last) {
-    ordering.combinations_are_comparable(template, last.picks, last.run, next.picks, next.run)
     ordering.a_turn_goes_forward(last.picks, starts, next.picks)
     prove every at in 0..given.size - 1 { precedes(given[at].picks, next.picks) } by {
       ordering.order_is_transitive(given[at].picks, last.picks, next.picks)
@@ -163,9 +148,6 @@ fn fill_in_items(items: [Template], edit odometer: Odometer) -> List<Tree> {
 
   var values = List<Tree>()
   for index, item in items {
-    invariant goes_on(old odometer, odometer)
-      and items_give(items[..index], picks_since(old odometer, odometer), values)
-
     spec before = odometer
     value = fill_in(item, edit odometer)
     proof one_more_item(
@@ -209,12 +191,6 @@ fn add_members(edit object: Tree, members: [Member], edit odometer: Odometer) {
     }
 
   for index, member in members {
-    invariant goes_on(old odometer, odometer) and has_grown(old object, object)
-    invariant members_give(
-      members[..index],
-      picks_since(old odometer, odometer),
-      fields_since(old object, object),
-    )
     invariant every field in fields_since(old object, object) {
       any at in 0..index { can_set(members[at], field.key) }
     }

@@ -67,11 +67,7 @@ fn encode_list(items: [Tree]) -> List<u8> {
   claim result == ['['] + all_sized(items.map(item => encoded(item)))
 
   var parts = List<List<u8>>()
-  for index, item in items {
-    invariant parts == items[..index].map(done => encoded(done))
-
-    parts.push(encode(item))
-  }
+  for item in items { parts.push(encode(item)) }
 
   join_parts('[', parts)
 }

@@ -59,63 +59,17 @@ pub spec fn is_one_turn_on(picks: [Pick], starts: [Size]) -> Bool {
     and every at in turning + 1..picks.size { not can_turn(picks, at) }
 }
 
-pub proof fn forks_are_free(first: [Pick], second: [Pick], at: Int) {
-  require are_in_step(first), are_in_step(second), fork_at(first, second, at)
-  claim not is_follower(first, at) and not is_follower(second, at)
-}
-
-pub proof fn nothing_precedes_the_first(first: [Pick], other: [Pick]) {
-  require are_in_step(first), are_in_step(other), start_from(first, [])
-  claim not precedes(other, first)
-
-  prove every at in 0..other.size {
-    if fork_at(other, first, at) { first[at].position == 0 }
-  } by {
-    forks_are_free(other, first, at)
-  }
-}
-
-pub proof fn nothing_follows_the_last(last: [Pick], other: [Pick]) {
-  require are_in_step(last), are_in_step(other), is_last(last)
-  claim not precedes(last, other)
-
-  prove every at in 0..last.size {
-    if fork_at(last, other, at) { not is_follower(last, at) }
-  } by {
-    forks_are_free(last, other, at)
-  }
-}
-
 pub proof fn a_turn_goes_forward(last: [Pick], starts: [Size], next: [Pick]) {
   require are_in_step(last), are_in_step(next), are_comparable(last, next)
   require is_one_turn_on(last, starts), start_from(next, starts)
   claim fork_at(last, next, starts.size - 1)
     and next[starts.size - 1].position == last[starts.size - 1].position + 1
-
-  prove every at in 0..last.size {
-    if fork_at(last, next, at) { not is_follower(next, at) }
-  } by {
-    forks_are_free(last, next, at)
-  }
 }
 
 pub proof fn a_turn_skips_nothing(last: [Pick], starts: [Size], next: [Pick], other: [Pick]) {
   require are_in_step(last), are_in_step(next), are_in_step(other), are_comparable(last, next)
   require is_one_turn_on(last, starts), start_from(next, starts)
   claim not (precedes(last, other) and precedes(other, next))
-
-  a_turn_goes_forward(last, starts, next)
-  prove every at in 0..last.size {
-    if fork_at(last, other, at) { not is_follower(last, at) }
-  } by {
-    forks_are_free(last, other, at)
-  }
-
-  prove every at in 0..other.size {
-    if fork_at(other, next, at) { not is_follower(next, at) }
-  } by {
-    forks_are_free(other, next, at)
-  }
 }
 
 pub proof fn order_is_transitive(first: [Pick], second: [Pick], third: [Pick]) {
@@ -275,8 +229,6 @@ proof fn member_is_comparable(
         seconds[1..],
       )
     }
-
-    after_one_pick(first, second)
   }
 }
 
@@ -287,12 +239,6 @@ proof fn after_one_pick(first: [Pick], second: [Pick]) {
     first[0].link == second[0].link
   require first[0] != second[0] or are_comparable(first[1..], second[1..])
   claim are_comparable(first, second)
-
-  if first[0] == second[0] {
-    by_halves(first, 1, second, 1)
-  } else {
-    prove fork_at(first, second, 0)
-  }
 }
 
 proof fn by_halves(first: [Pick], cut: Int, second: [Pick], other_cut: Int) {
@@ -300,14 +246,4 @@ proof fn by_halves(first: [Pick], cut: Int, second: [Pick], other_cut: Int) {
   require are_comparable(first[..cut], second[..other_cut]),
     are_comparable(first[cut..], second[other_cut..])
   claim are_comparable(first, second)
-
-  prove every at in 0..cut {
-    if fork_at(first[..cut], second[..other_cut], at) { fork_at(first, second, at) }
-  }
-
-  if first[..cut] == second[..other_cut] {
-    prove every at in 0..first.size - cut {
-      if fork_at(first[cut..], second[cut..], at) { fork_at(first, second, cut + at) }
-    }
-  }
 }

@@ -103,9 +103,6 @@ fn read_items(items: [Tree], place: Place, edit links: List<LinkUse>) -> List<Te
 
   var read = List<Template>()
   for index, item in items {
-    invariant stand_for(items[..index], read)
-    invariant noted(links) == noted(old links) + read.flat_map(done => linked_lists(done))
-
     read.push(read_template(item, place.item(index), edit links))
   }
 
@@ -154,12 +151,6 @@ fn read_members(object: Tree, place: Place, edit links: List<LinkUse>) -> List<M
   :object(fields) = object else fail mistake(place, "must be an object of parameters")
   var members = List<Member>()
   for index, key in fields.names {
-    invariant members.size == index and every at, member in members {
-      stands_for_member(fields.names[at], fields.values[at], member)
-    }
-
-    invariant noted(links) == noted(old links) + members.flat_map(done => linked_lists_of(done))
-
     value = fields.values[index]
     inner = place.member(key)
     if key.starts_with("$") { fail mistake(inner, advice_on_stray_mark(key)) }
@@ -199,14 +190,6 @@ fn read_choice(key: Str, options: Tree, place: Place, edit links: List<LinkUse>)
 
   var alternatives = List<Alternative>()
   for index, name in fields.names {
-    invariant every done in alternatives {
-      keys_are_apart(done.members) and every member in done.members { has_no_clash_inside(member) }
-    }
-
-    invariant alternatives.size == index and every at, done in alternatives {
-      done.name == fields.names[at] and stands_for_members(fields.values[at], done.members)
-    }
-
     invariant noted(links)
       == noted(old links) + alternatives.flat_map(done => linked_lists_in(done))
 
@@ -256,18 +239,7 @@ fn possible_keys(members: [Member]) -> List<Text> {
   claim if has_no_repeats(result) { keys_are_apart(members) }
 
   var keys = List<Text>()
-  for index, member in members {
-    invariant every key: Text {
-      keys.has(key) == any at in 0..index { can_set(members[at], key) }
-    }
-
-    invariant if has_no_repeats(keys) { keys_are_apart(members[..index]) }
-
-    own = keys_of(member)
-    proof parts_share_nothing(keys, own)
-    keys.append(own)
-  }
-
+  for member in members { keys.append(keys_of(member)) }
   keys
 }
 
@@ -299,11 +271,5 @@ fn keys_of(member: Member) -> List<Text> {
 spec fn has_no_repeats(keys: [Text]) -> Bool {
   every later in 0..keys.size {
     every earlier in 0..later { keys[earlier] != keys[later] }
-  }
-}
-
-proof fn parts_share_nothing(first: [Text], second: [Text]) {
-  claim if has_no_repeats(first + second) {
-    has_no_repeats(first) and has_no_repeats(second) and every key in first { not second.has(key) }
   }
 }

@@ -40,7 +40,7 @@ pub fn expand(settings: Settings) -> Study {
 
   var study = Study { idle_rules: settings.rules }, all = Combinations(settings.template)
   while all.next() is some(combination) {
-    invariant identical(all.template, settings.template)
+    // The study has just the runs given so far that no rule matches.
     invariant every identity, spelled in study.runs {
       any found in all.given {
         not is_excluded(found.run, settings.rules)

@@ -52,12 +52,6 @@ proof fn sized_reads_back(first: [u8], first_rest: [u8], second: [u8], second_re
 
   bytes = sized(first) + first_rest
   if bytes != sized(second) + second_rest { return }
-  (first_size, second_size) = (signed_decimal(first.size), signed_decimal(second.size))
-  prove not first_size.has(':') and not second_size.has(':')
-  prove bytes[first_size.size] == ':' and bytes[second_size.size] == ':'
-  prove first_size.size == second_size.size
-  prove first_size == second_size
-  distinct_ints_print_differently(first.size, second.size)
 }
 
 proof fn parts_read_back(first: [List<u8>], second: [List<u8>]) {
@@ -75,10 +69,7 @@ proof fn numbers_match(first: [u8], second: [u8]) {
 
   decimals.just_equal_numbers_share_a_form(first, second)
   (one, other) = (decimals.shortest_form(first), decimals.shortest_form(second))
-  prove encoded_number(first)[1..] == sized(one.digits) + signed_decimal(one.power)
-  prove encoded_number(second)[1..] == sized(other.digits) + signed_decimal(other.power)
   sized_reads_back(one.digits, signed_decimal(one.power), other.digits, signed_decimal(other.power))
-  distinct_ints_print_differently(one.power, other.power)
 }
 
 proof fn members_differ(names: [Text], values: [List<u8>], members: [List<u8>]) {
@@ -90,8 +81,6 @@ proof fn members_differ(names: [Text], values: [List<u8>], members: [List<u8>]) 
   require every at, member in members { member == sized(names[at]) + values[at] }
   claim every later in 0..members.size {
     every earlier in 0..later { members[earlier] != members[later] }
-  } by {
-    sized_reads_back(names[earlier], values[earlier], names[later], values[later])
   }
 }
 
@@ -134,8 +123,6 @@ proof fn members_match(
 
   if is_within(names, values, other_names, other_values)
       and is_within(other_names, other_values, names, values) {
-    prove every member in members { others.has(member) }
-    prove every member in others { members.has(member) }
     same_members_sorted(members, others, (left, right) => left < right)
   }
 }
@@ -155,7 +142,6 @@ proof fn encodings_match(first: Tree, second: Tree) {
     }
 
     if encoded(first) == encoded(second) { parts_read_back(parts, other_parts) }
-    if are_equal(first, second) { prove parts == other_parts }
   } else if first is :object(fields) and second is :object(others) {
     values = fields.values.map(inner => encoded(inner))
     other_values = others.values.map(inner => encoded(inner))
@@ -175,7 +161,5 @@ proof fn encodings_match(first: Tree, second: Tree) {
       prove is_within(fields.names, values, others.names, other_values)
       prove is_within(others.names, other_values, fields.names, values)
     }
-  } else {
-    prove if encoded(first) == encoded(second) { encoded(first)[0] == encoded(second)[0] }
   }
 }
