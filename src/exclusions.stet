@@ -1,18 +1,15 @@
 // The rules under $exclude, which leave combinations out of a study.
 import json { Tree }
+import ./identities { Identity }
 import ./places { Place }
 import ./values { mistake }
-import ./identities
 
 // A rule excludes the runs that meet all of its conditions. Its place is where it was written.
 pub type Rule { pub readonly place: Place, conditions: List<Condition> }
 
 type Condition { parameter: Place, check: Check }
 
-type Check =
-  | one_of(List<identities.Identity>)
-  | none_of(List<identities.Identity>)
-  | compared(Comparison, Bound)
+type Check = one_of(List<Identity>) | none_of(List<Identity>) | compared(Comparison, Bound)
 
 type Comparison = above | at_least | below | at_most
 type Bound = number(json.Number) | parameter(Place)
@@ -90,7 +87,7 @@ fn read_checks(written: Tree, place: Place, parameters: Parameters) -> List<Chec
 }
 
 // No run has a mark in it, so the runs that such a value was meant to exclude would get numbers.
-fn read_value(written: Tree, place: Place) -> identities.Identity {
+fn read_value(written: Tree, place: Place) -> Identity {
   if mark_inside(written) is some(mark) {
     advice = "so name its parameter by its whole path"
     fail mistake(place, "{json.quote(mark)} can't be inside a value, {advice}")

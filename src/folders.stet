@@ -2,11 +2,11 @@
 import file_changes
 import io
 import json
+import ./identities
 import ./list_file
 import ./run_lists { Run, RunList, file_name }
 import ./tables
 import ./values { Mistake }
-import ./identities
 
 pub const list_name = "runs.json"
 const table_name = "runs.csv"

@@ -1,8 +1,8 @@
 // Reads and writes the list of runs as JSON, with a line for each run.
 import json { Json }
+import ./identities
 import ./run_lists { Number, Run, RunList }
 import ./values { Mistake }
-import ./identities
 
 data SavedList { runs: List<SavedRun> }
 SavedList is Json { is_saved = true }

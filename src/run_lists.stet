@@ -1,7 +1,7 @@
 // The list of every run that has been given a number.
 import json { Tree }
+import ./identities { Identity }
 import ./values { Mistake }
-import ./identities
 
 pub type Number = Int where it >= 0
 
@@ -19,7 +19,7 @@ pub fn Run.settings(self) -> Tree {
 }
 
 pub type RunList {
-  pub readonly runs: Map<identities.Identity, Run>,
+  pub readonly runs: Map<Identity, Run>,
   pub readonly last_number: Number,
   pub readonly last_batch: Number,
 }
@@ -49,11 +49,7 @@ pub spec fn keeps_runs(before: RunList, after: RunList) -> Bool {
 }
 
 // `after` has every wanted run, and its only new runs are wanted ones, with the next numbers.
-pub spec fn adds_just(
-  before: RunList,
-  after: RunList,
-  wanted: Map<identities.Identity, Text>,
-) -> Bool {
+pub spec fn adds_just(before: RunList, after: RunList, wanted: Map<Identity, Text>) -> Bool {
   (every identity, _ in wanted { after.runs.has(identity) })
     and (every identity, run in after.runs {
       before.runs.has(identity)
@@ -64,7 +60,7 @@ pub spec fn adds_just(
 }
 
 // Adds a run that already has a number. Such runs have to come in the order of their numbers.
-pub fn RunList.restore(edit self, identity: identities.Identity, take run: Run) {
+pub fn RunList.restore(edit self, identity: Identity, take run: Run) {
   require run.number >= @last_number
   claim keeps_runs(old self, self)
   claim if succeeds {
@@ -87,7 +83,7 @@ pub fn RunList.restore(edit self, identity: identities.Identity, take run: Run) 
 }
 
 // Gives the next numbers, in order, to the wanted runs that aren't listed yet.
-pub fn RunList.add_new(edit self, wanted: Map<identities.Identity, Text>) {
+pub fn RunList.add_new(edit self, wanted: Map<Identity, Text>) {
   claim every identity, run in old @runs { @runs.get(identity) == run }
   claim if max(old @last_number + wanted.size, old @last_batch + 1) <= Int.max_value() { succeeds }
   claim if succeeds {
@@ -121,7 +117,7 @@ fn next_after(number: Number) -> Number {
 }
 
 // Returns the wanted runs that still need their files.
-pub fn RunList.due(self, wanted: Map<identities.Identity, Text>) -> List<Run> {
+pub fn RunList.due(self, wanted: Map<Identity, Text>) -> List<Run> {
   claim every run in result { run.is_pending and @lists(run) }
   claim every identity, run in @runs {
     result.has(run) == (run.is_pending and wanted.has(identity))
@@ -136,7 +132,7 @@ pub fn RunList.due(self, wanted: Map<identities.Identity, Text>) -> List<Run> {
 }
 
 // Records that every wanted run has had its file written.
-pub fn RunList.mark_written(edit self, wanted: Map<identities.Identity, Text>) {
+pub fn RunList.mark_written(edit self, wanted: Map<Identity, Text>) {
   claim keeps_runs(old self, self)
   claim @runs.size == (old @runs).size and @last_number == old @last_number
   claim every identity, run in @runs {

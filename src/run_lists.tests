@@ -1,10 +1,8 @@
-import ./identities
-
 type Disk = thin | thick | warped | barred | absent
 
-fn named(name: Str) -> identities.Identity { identities.identity(:text(name)) }
+fn named(name: Str) -> Identity { identities.identity(:text(name)) }
 
-fn wanting(disks: [Disk]) -> Map<identities.Identity, Text> {
+fn wanting(disks: [Disk]) -> Map<Identity, Text> {
   Map.of(disks, disk => (named("{disk.name}"), "{disk.name}"))
 }
 

@@ -3,12 +3,12 @@ import json { Tree }
 import ./combinations { Combination, is_combination }
 import ./exclusions { Rule }
 import ./expansion { Combinations }
+import ./identities { Identity }
 import ./settings { Settings }
-import ./identities
 
 pub type Study {
   // Each run's JSON, as the first of its combinations spelled it, in the order of expansion.
-  pub readonly runs: Map<identities.Identity, Text> = Map(),
+  pub readonly runs: Map<Identity, Text> = Map(),
   pub readonly excluded_count: Int = 0,
   pub readonly duplicate_count: Int = 0,
   // The rules that have matched nothing, which is often a slip.
@@ -64,7 +64,7 @@ spec fn is_excluded(run: Tree, rules: [Rule]) -> Bool { rules.any(rule => rule.m
 fn Study.offer(edit self, combination: Tree, rules: [Rule]) {
   // The combination joins the study exactly when no rule matches it, and nothing else comes or
   // goes.
-  claim every other: identities.Identity {
+  claim every other: Identity {
     @runs.has(other)
       == ((old @runs).has(other)
         or (other == identities.identity(combination)

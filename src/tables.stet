@@ -2,9 +2,9 @@
 import csv
 import json { Tree }
 import unicode
+import ./identities { Identity }
 import ./places { Place }
 import ./run_lists { Run, RunList, file_name }
-import ./identities
 
 // A row for each run in the list, and a column for each parameter on which some two of them differ.
 pub type Table { rows: List<Row>, columns: List<Column> }
@@ -15,12 +15,12 @@ type Column {
   name: Text,
   // Each distinct value as it was first spelled, so that equal values look the same.
   spellings: List<Text> = [],
-  positions: Map<identities.Identity, Size> = Map(),
+  positions: Map<Identity, Size> = Map(),
   // Each row's position in `spellings`, or none if its run doesn't have this parameter.
   cells: List<Size?>,
 }
 
-pub fn Table.new(list: RunList, wanted: Map<identities.Identity, Text>) -> Table {
+pub fn Table.new(list: RunList, wanted: Map<Identity, Text>) -> Table {
   var rows = List<Row>(), columns = Map<Text, Column>()
   for identity, run in list.runs {
     for_each_leaf(run.settings(), Place.top(), (place, value) => {

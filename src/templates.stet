@@ -1,4 +1,4 @@
-// Settings with variations in them, and the places that their runs can have.
+// Settings with variations in them, and what their runs can have.
 import json { Tree }
 import ./places { Place }
 

@@ -1,4 +1,4 @@
-// Reads JSON, and decides when two values are equal.
+// Reads JSON, and puts its numbers in order.
 import json { Tree }
 import ./places { Place }
 
