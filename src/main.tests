@@ -199,7 +199,11 @@ test "a pending run accepts only a file with its own values" {
       "out/runs.json",
       `{"runs": [{"number": 7, "pending": true, "settings": {"mass": 2, "steps": 1}}]}`,
     )
-    write_file("out/run-0007.json", each(`{"mass": 9, "steps": 1}`, "notes"))
+    not_text: List<u8> = [0xff]
+    write_file(
+      "out/run-0007.json",
+      each(`{"mass": 9, "steps": 1}`.bytes, "notes".bytes, not_text[..]),
+    )
     expect run_command("small out")
       == refused("out/run-0007.json: this isn't run 7's file, so move it away")
 

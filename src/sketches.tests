@@ -304,7 +304,7 @@ pub type Check =
 pub type Comparison = above | at_least | below | at_most
 pub type Bound = number(Int) | parameter(Text)
 
-// Draws up to three rules, from the parameters and values that these runs have.
+// Draws up to six rules, from the parameters and values that these runs have.
 pub fn draw_rules(edit rng: Rng, runs: [Sketch]) -> List<Rule> {
   var seen = Map<Text, List<Sketch>>()
   for run in runs {
@@ -314,20 +314,28 @@ pub fn draw_rules(edit rng: Rng, runs: [Sketch]) -> List<Rule> {
   // A parameter that never changes matches all runs or none, so those that do are drawn more often.
   names = seen.keys().flat_map(name => List.filled(if seen[name].size > 1 { 6 } else { 1 }, name))
   if names.is_empty() { return [] }
-  List.filled_by(rng.below(4), _ => {
-    Map.of(
-      rng.sample(names, rng.between(1, 2)),
-      name => (name, draw_check(edit rng, seen[name], names)),
-    )
+  List.filled_by(rng.below(7), _ => {
+    // Many conditions seldom hold together by chance, so each is drawn a few times, to suit one
+    // run.
+    aim = runs[rng.below(runs.size)]
+    var rule = Rule()
+    for name in rng.sample(names, rng.between(1, 6)) {
+      for _ in 0..3 {
+        rule[name] = draw_check(edit rng, seen[name], names)
+        if matches(rule, aim) { break }
+      }
+    }
+
+    rule
   })
 }
 
 fn draw_check(edit rng: Rng, seen: [Sketch], names: [Text]) -> Check {
   match rng.below(if seen.any(value => number_in(value) is not none) { 7 } else { 4 }) {
     0 => :equals(seen[rng.below(seen.size)])
-    1 => :among(rng.sample(seen, rng.below(3)))
-    2 => :not_among(rng.sample(seen, rng.below(3)))
-    else => :compared(Map.of(rng.sample(Comparison.all, rng.between(1, 2)), comparison => {
+    1 => :among(rng.sample(seen, rng.below(6)))
+    2 => :not_among(rng.sample(seen, rng.below(6)))
+    else => :compared(Map.of(rng.sample(Comparison.all, rng.between(1, 3)), comparison => {
       other = names[rng.below(names.size)]
       (
         comparison,

@@ -25,8 +25,13 @@ test "drawn rules exclude just the runs that the model's do" (seed: u64) {
   sketch = sketches.draw(edit rng, most_runs: 40)
   combinations = sketches.combinations(sketch)
   rules = sketches.draw_rules(edit rng, combinations)
-  study = expand(settings.parse(sketches.source_of(sketch, edit rng, rules)))
+  parsed = settings.parse(sketches.source_of(sketch, edit rng, rules))
 
+  // Each rule is tried alone, since another may exclude the same runs.
+  expect Combinations(parsed.template).map(run => parsed.rules.map(rule => rule.matches(run)))
+    == combinations.map(run => rules.map(rule => sketches.matches(rule, run)))
+
+  study = expand(parsed)
   runs = sketches.runs_of(sketch, rules)
   expect study.runs.values().map(run => sketches.run_in(run)) == runs
   expect study.excluded_count == combinations.count(run => not runs.has(run))
