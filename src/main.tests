@@ -184,6 +184,19 @@ test "a list that's lost or out of date doesn't lead to numbers being used again
   })
 }
 
+test "a run that has dropped out of the list doesn't get a second number" {
+  with_tool(() => {
+    sweep("small out")
+    write_file("out/runs.json", `{"runs": [{"number": 2, "settings": {"mass": 2, "steps": 1}}]}`)
+
+    advice = "isn't in the list, so restore the latest runs.json, or move this file away"
+    expect run_command("small out") == refused("out/run-0001.json: this run {advice}")
+    remove_file("out/run-0001.json")
+    expect run_command("small out") == refused("out/runs.csv: run 1 {advice}")
+    expect run_file(3) is none
+  })
+}
+
 test "someone else's runs.csv is left alone" {
   with_tool(() => {
     write_file("out/runs.csv", "my notes")
