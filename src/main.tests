@@ -197,6 +197,41 @@ test "a run that has dropped out of the list doesn't get a second number" {
   })
 }
 
+// Where a folder has a record of one run.
+data Records { in_list: Bool, as_file: Bool, in_table: Bool }
+
+test "a folder is accepted exactly when its list has each run with a file or a row" (
+  runs: [Records; 3],
+  first_number: u8,
+  is_dry_run: Bool,
+) {
+  with_tool(() => {
+    var entries = List<Text>(), rows = "run,file,batch,in_study\n"
+    for index, records in runs {
+      number = first_number + 2 * index
+      (file, settings) = (run_lists.file_name(number), "\{\"seed\": {number}}")
+      if records.in_list {
+        entries.push("\{\"number\": {number}, \"settings\": {settings}}")
+      }
+
+      if records.as_file { write_file("out/{file}", settings) }
+      if records.in_table { rows.add("{number},{file},0,no\n") }
+    }
+
+    if not entries.is_empty() {
+      write_file("out/runs.json", "\{\"runs\": [{entries.join(",")}]}")
+    }
+
+    if runs.any(records => records.in_table) { write_file("out/runs.csv", rows) }
+    before = (read_file("out/runs.json"), read_file("out/runs.csv"))
+
+    is_whole = runs.all(records => records.in_list or not (records.as_file or records.in_table))
+    outcome = run_command(if is_dry_run { "-n small out" } else { "small out" })
+    expect outcome.exit_code == if is_whole { 0 } else { 1 }
+    expect is_whole or (read_file("out/runs.json"), read_file("out/runs.csv")) == before
+  })
+}
+
 test "someone else's runs.csv is left alone" {
   with_tool(() => {
     write_file("out/runs.csv", "my notes")
