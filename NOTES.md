@@ -23,6 +23,6 @@
 - A link's name holds across the whole file, so its lists have equal lengths even in different alternatives.
 - These likely slips are refused: a link with one list, an empty `$vary`, `$choose` or rule, a rule on a parameter that no run has, and an alternative that brings a key that's already set beside it. A rule that matches nothing only gets a warning.
 - JSON is refused if it repeats a key, has half a surrogate pair or an exponent of over 15 digits, or nests more than 100 levels deep.
-- A list of runs is refused if it repeats a number or a run, or if a run file or the table has a higher number than it does. So is a runs.csv that isn't this command's table.
+- A list of runs is refused if it repeats a number or a run, or if a run file or the table has a number that it doesn't. So is a runs.csv that isn't this command's table.
 - A run is marked `"pending": true` in the list until its file is safely written. It counts as new the next time that a study asks for it, so adding that mark by hand brings a deleted file back.
 - Commands on the same folder wait for each other.

@@ -28,23 +28,25 @@ pub fn load_list(folder: io.Folder) -> RunList {
   list_file.decode(source)
 }
 
-// If the list was lost, or an older copy has replaced it, going on would give out numbers again.
+// If the list has lost a run, going on would give that run a second number, or give its number to
+// another.
 pub fn check_list_is_current(folder: io.Folder, list: RunList) {
   advice = "so restore the latest {list_name}, or move this file away"
+  listed = Set.of(list.runs.map((_, run) => run.number))
   for name in folder.list_names() {
     number = run_lists.number_of_file(name) else continue
-    if number > list.last_number {
+    if not listed.has(number) {
       fail Conflict { name, message: "this run isn't in the list, {advice}" }
     }
   }
 
   // The table remembers the numbers even if the run files have been moved.
   saved = folder.read(table_name) catch io.Error { reason: :missing, .. } { return }
-  last_number = tables.last_number_in(saved.utf8_lossy())
+  numbers = tables.numbers_in(saved.utf8_lossy())
     else fail Conflict { name: table_name, message: "this isn't sweep's table, so move it away" }
 
-  if last_number > list.last_number {
-    fail Conflict { name: table_name, message: "run {last_number} isn't in the list, {advice}" }
+  if numbers.filter(number => not listed.has(number)).max() is some(lost) {
+    fail Conflict { name: table_name, message: "run {lost} isn't in the list, {advice}" }
   }
 }
 

@@ -101,15 +101,18 @@ pub fn Table.csv(self) -> Text {
   output
 }
 
-// Returns the highest run number in a saved table, or none if the text isn't such a table.
-pub fn last_number_in(saved: Str) -> Int? {
+// Returns the run numbers in a saved table, or none if the text isn't such a table.
+pub fn numbers_in(saved: Str) -> List<run_lists.Number>? {
   lines = saved.trim_prefix("\u{feff}").lines()
   if not (try lines.first()).starts_with(own_headings.join(",")) { return none }
 
   // Each row is one line, since line breaks are escaped in names and values.
-  var highest = 0
-  for line in lines[1..] { highest = max(highest, try line.cut(',').0.to_int()) }
-  highest
+  var numbers = List<run_lists.Number>()
+  for line in lines[1..] {
+    numbers.push(try run_lists.Number.of(try line.cut(',').0.to_int()))
+  }
+
+  numbers
 }
 
 // Lays out the rows of these runs for a terminal.
