@@ -43,3 +43,10 @@ test "a list that's unclear is refused" {
   source = `{"runs": [{"number": 1, "settings": {"a": 1}}, ` + second + `]}`
   expect (encode(decode(source)) catch e { e.message }) == message
 }
+
+test "an earlier run can't have a mark in place of a value" {
+  source = `{"runs": [{"number": 7, "settings": {"mass": {"$vary": [1, 2]}}}]}`
+  expect decode(source) fails Mistake {
+    message: `run 7: "$vary" is a mark, so write this run's own values`,
+  }
+}
