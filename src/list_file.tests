@@ -1,4 +1,6 @@
+import random
 import ./helpers { wanting }
+import ./sketches
 
 test "a list reads back as it was written" (samples: List<json.Sample>, written: u8) {
   sources = samples.map(sample => `{"value":` + sample.tree().json() + `}`)
@@ -48,5 +50,22 @@ test "an earlier run can't have a mark in place of a value" {
   source = `{"runs": [{"number": 7, "settings": {"mass": {"$vary": [1, 2]}}}]}`
   expect decode(source) fails Mistake {
     message: `run 7: "$vary" is a mark, so write this run's own values`,
+  }
+}
+
+test "settings can be listed as a run exactly when they expand to themselves" (seed: u64) {
+  var rng = random.new(seed)
+  study = sketches.draw(edit rng, most_runs: 12)
+  for sketch in [study] + sketches.combinations(study) {
+    runs = sketches.combinations(sketch)
+    var rules = sketches.draw_rules(edit rng, runs)
+    rules.truncate(rng.below(2))
+    settings = sketches.source_of(sketch, edit rng, rules)
+    source = `{"runs": [{"number": 7, "settings": ` + settings + `}]}`
+    if runs == [sketch] and rules.is_empty() {
+      expect decode(source).runs.map((_, run) => sketches.run_in(run.json)) == runs
+    } else {
+      expect decode(source) fails Mistake { .. }
+    }
   }
 }
