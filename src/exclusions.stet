@@ -88,21 +88,12 @@ fn read_checks(written: Tree, place: Place, parameters: Parameters) -> List<Chec
 
 // No run has a mark in it, so the runs that such a value was meant to exclude would get numbers.
 fn read_value(written: Tree, place: Place) -> Identity {
-  if mark_inside(written) is some(mark) {
+  if values.mark_inside(written) is some(mark) {
     advice = "so name its parameter by its whole path"
     fail mistake(place, "{json.quote(mark)} can't be inside a value, {advice}")
   }
 
   identities.identity(written)
-}
-
-fn mark_inside(value: Tree) -> Text? {
-  match value {
-    :list(items) => items.filter_map(item => mark_inside(item)).first()
-    :object(fields) => fields.names.first_where(key => key.starts_with("$"))
-      else fields.values.filter_map(inner => mark_inside(inner)).first()
-    else => none
-  }
 }
 
 fn read_check(mark: Str, operand: Tree, place: Place, parameters: Parameters) -> Check {

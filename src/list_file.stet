@@ -63,5 +63,9 @@ spec fn is_restored(saved: SavedRun, list: RunList) -> Bool {
 fn read_settings(run: SavedRun) -> json.Tree {
   settings = values.parse(run.settings.text())
   if settings is not :object(_) { fail Mistake { message: "the settings must be an object" } }
+  if values.mark_inside(settings) is some(mark) {
+    fail Mistake { message: "{json.quote(mark)} is a mark, so write this run's own values" }
+  }
+
   settings
 }

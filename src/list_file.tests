@@ -7,7 +7,20 @@ test "a list reads back as it was written" (samples: List<json.Sample>, written:
   var list = RunList.new()
   list.add_new(wanting(sources))
   list.mark_written(wanting(sources.first_items(written)))
-  expect decode(encode(list)) == list
+  if samples.any(sample => has_reserved_key(sample.tree())) {
+    expect decode(encode(list)) fails Mistake { .. }  // No study expands to such a run.
+  } else {
+    expect decode(encode(list)) == list
+  }
+}
+
+fn has_reserved_key(value: json.Tree) -> Bool {
+  match value {
+    :list(items) => items.any(item => has_reserved_key(item))
+    :object(fields) => fields.names.any(key => key.starts_with("$"))
+      or fields.values.any(inner => has_reserved_key(inner))
+    else => false
+  }
 }
 
 test "a list that was written by hand is understood" {

@@ -14,6 +14,16 @@ pub fn compare(first: json.Number, second: json.Number) -> Int {
   first.compare(second) else panic("parse refuses numbers that can't be compared")
 }
 
+// Returns a key that starts with $, from any depth. No run has one.
+pub fn mark_inside(value: Tree) -> Text? {
+  match value {
+    :list(items) => items.filter_map(item => mark_inside(item)).first()
+    :object(fields) => fields.names.first_where(key => key.starts_with("$"))
+      else fields.values.filter_map(inner => mark_inside(inner)).first()
+    else => none
+  }
+}
+
 // Reads JSON that may have comments and trailing commas. Numbers keep their spelling. Keys are
 // sorted, so that nothing after this can depend on the order that they were written in.
 pub fn parse(source: Str) -> Tree {
