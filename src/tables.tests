@@ -68,6 +68,17 @@ test "any different runs get different rows" (samples: List<json.Sample>) {
   expect has_distinct_rows(samples.map(sample => `{"a":` + sample.tree().json() + `}`))
 }
 
+fn excerpt_of(sources: [Text]) -> Text {
+  var list = RunList.new()
+  list.add_new(wanting(sources))
+  Table(list, wanting(sources)).excerpt(list.runs.values())
+}
+
+test "a character that can't be seen is printed as its escape" {
+  printed = excerpt_of([`{"name": "NGC 4038"}`, `{"name": "NGC 4038\u200e"}`])
+  expect printed.lines()[1..] == [`run-0001.json  "NGC 4038"`, `run-0002.json  "NGC 4038\u200e"`]
+}
+
 // How a value is written, how its cell shows it, and a number that equal values share.
 table Sample | source: Str | cell: Str  | value: Int {
   sun        | "1.989e30"  | "1.989e30" | 0
