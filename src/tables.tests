@@ -79,6 +79,19 @@ test "a character that can't be seen is printed as its escape" {
   expect printed.lines()[1..] == [`run-0001.json  "NGC 4038"`, `run-0002.json  "NGC 4038\u200e"`]
 }
 
+// Characters that a terminal doesn't show, or shows as a plain space, and then some that it does.
+const hidden = "\t\u{7f}\u{85}\u{a0}\u{ad}\u{61c}\u{200b}\u{200f}\u{2028}\u{202e}\u{fe0f}\u{e0041}"
+const visible = `é☉😀\" `
+
+test "a printed string can all be seen, and reads back as its run's" (picks: List<u8>) {
+  choices = (hidden + visible).char_list()
+  text = " " + picks.map(pick => "{choices[Int(pick) % choices.size]}").join("")
+  printed = excerpt_of(["\{{json.quote(text)}: {json.quote(text)}}", `{}`])
+  expect printed.chars.all(char => char is ' '..='~' | '\n' or visible.char_list().has(char))
+  expect json.unquote(printed.lines()[1].trim_prefix("run-0001.json  ")) == text
+  expect visible.char_list().all(char => printed.contains("{char}") or not text.contains("{char}"))
+}
+
 // How a value is written, how its cell shows it, and a number that equal values share.
 table Sample | source: Str | cell: Str  | value: Int {
   sun        | "1.989e30"  | "1.989e30" | 0
