@@ -18,7 +18,7 @@
 - They're numbered with keys and alternatives in sorted order, and values as listed. The last variation changes fastest.
 - Numbers are compared exactly, so 1, 1.0 and 10e-1 are equal, as are 0 and -0. The string "1" is different, and a list's order matters.
 - A run file spells its numbers as the settings did when the run was first numbered. The table uses each value's first spelling.
-- The table puts a string in JSON's quotes unless it's a plain word. A top-level parameter named run, file, batch or in_study gets a dot before its heading.
+- The table puts a string in JSON's quotes unless it's a plain word. A top-level parameter named run, file, batch or in_study gets a dot before its heading. In the printed table, a character that can't be seen is shown as its JSON escape.
 - Keys that start with `$` are reserved for marks, and an unknown one is refused. So is one that names an alternative, is inside a value that a rule compares with, or is in the settings of a run in the list.
 - A link's name holds across the whole file, so its lists have equal lengths even in different alternatives.
 - These likely slips are refused: a link with one list, an empty `$vary`, `$choose` or rule, a rule on a parameter that no run has, and an alternative that brings a key that's already set beside it. A rule that matches nothing only gets a warning.

@@ -124,5 +124,19 @@ pub fn Table.excerpt(self, runs: [Run]) -> Text {
     if numbers.has(row.number) { lines.push([file_name(row.number)] + @cells(index)) }
   }
 
-  unicode.format_table(lines, [])
+  unicode.format_table(lines.map(line => line.map(cell => escape_hidden(cell))), [])
+}
+
+// Uses JSON's escapes for what a terminal wouldn't show, since two runs may differ in just that.
+fn escape_hidden(text: Str) -> Text {
+  var shown = ""
+  for char in text.chars {
+    if unicode.is_printable(char) and not unicode.is_default_ignorable(char) {
+      shown.push_char(char)
+    } else {
+      for unit in "{char}".to_utf16() { shown.add("\\u{unit.hex(4)}") }
+    }
+  }
+
+  shown
 }
