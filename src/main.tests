@@ -164,6 +164,20 @@ test "each kind of failure has its exit code, and writes nothing" {
   })
 }
 
+test "the list of runs isn't taken for the settings" {
+  with_tool(() => {
+    sweep("small out")
+    before = read_file("out/runs.json")
+    expect run_command(each("out/runs.json out", "./out/runs.json out/", "-n out/runs.json out"))
+      == CommandResult {
+        exit_code: 2,
+        stderr: "sweep: SETTINGS can't be the folder's runs.json, which is the list of runs\n",
+      }
+
+    expect read_file("out/runs.json") == before and run_file(3) is none
+  })
+}
+
 test "a list that's lost or out of date doesn't lead to numbers being used again" {
   with_tool(() => {
     sweep("small out")
