@@ -25,4 +25,5 @@
 - JSON is refused if it repeats a key, has half a surrogate pair or an exponent of over 15 digits, or nests more than 100 levels deep.
 - A list of runs is refused if it repeats a number or a run, or if a run file or the table has a number that it doesn't. So is a runs.csv that isn't this command's table.
 - A run is marked `"pending": true` in the list until its file is safely written. It counts as new the next time that a study asks for it, so adding that mark by hand brings a deleted file back.
+- The folder's own runs.json is refused as the settings file, as a wrong command line.
 - Commands on the same folder wait for each other.

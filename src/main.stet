@@ -23,6 +23,9 @@ Options is cli.Cli {
 // A mistake in the settings. Any other that reaches main is in the list of runs.
 type BadSettings { message: Text }
 
+// The command line gives the folder's own list of runs as the settings.
+type ListAsSettings {}
+
 type Plan { list: RunList, new_runs: List<Run>, differences: Table }
 
 fn read_study(file: cli.File) -> Study {
@@ -155,12 +158,16 @@ fn execute(options: Options) {
 
   claim never uses files except [files.read, io.Folder.lock, update_folder]
 
+  path = options.folder.path()
+  if io.is_same_file(options.settings.path(), "{path}/{folders.list_name}") {
+    fail ListAsSettings {}
+  }
+
   study = read_study(options.settings)
   for rule in study.idle_rules {
     io.print_error("sweep: warning: {rule.place.name} matches no run")
   }
 
-  path = options.folder.path()
   plan = if options.dry_run { preview_folder(path, study) } else { update_folder(path, study) }
   io.with_stdout(add => add(plan.differences.excerpt(plan.new_runs)))
   suffix = if options.dry_run { " (dry run: nothing was written)" } else { "" }
@@ -176,6 +183,8 @@ fn main() -> u8 {
   execute(options) catch e {
     folder = options.folder.text().trim_suffix("/")
     return match e {
+      ListAsSettings(_) =>
+        report(2, "SETTINGS can't be the folder's {folders.list_name}, which is the list of runs")
       BadSettings(bad) => report(1, "{options.settings.text()}: {bad.message}")
       folders.Conflict(conflict) => report(1, "{folder}/{conflict.name}: {conflict.message}")
       Mistake(mistake) => report(1, "{folder}/{folders.list_name}: {mistake.message}")
