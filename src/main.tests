@@ -164,6 +164,15 @@ test "each kind of failure has its exit code, and writes nothing" {
   })
 }
 
+test "a file that isn't UTF-8 is one that needs correcting" {
+  with_tool(() => {
+    name = each("small", "out/runs.json")
+    latin1_degree: List<u8> = [0xb0]
+    write_file(name, concat(["// 45", latin1_degree, "\n\{}"]))
+    expect run_command("small out") == refused("{name}: must be saved as UTF-8")
+  })
+}
+
 test "the list of runs isn't taken for the settings" {
   with_tool(() => {
     sweep("small out")
