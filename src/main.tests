@@ -173,6 +173,17 @@ test "a file that isn't UTF-8 is one that needs correcting" {
   })
 }
 
+test "whatever bytes spoil a file, it's named and the exit code is 1" (damage: List<u8>) {
+  with_tool(() => {
+    pending = `{"number": 1, "pending": true, "settings": {"mass": 1, "steps": 1}}`
+    write_file("out/runs.json", `{"runs": [` + pending + `]}`)
+    name = each("small", "out/runs.json", "out/runs.csv", "out/run-0001.json")
+    write_file(name, concat(["?", damage]))
+    outcome = run_command("small out")
+    expect outcome.exit_code == 1 and outcome.stderr.starts_with("sweep: {name}: ")
+  })
+}
+
 test "the list of runs isn't taken for the settings" {
   with_tool(() => {
     sweep("small out")
