@@ -188,6 +188,8 @@ fn main() -> u8 {
       BadSettings(bad) => report(1, "{options.settings.text()}: {bad.message}")
       folders.Conflict(conflict) => report(1, "{folder}/{conflict.name}: {conflict.message}")
       Mistake(mistake) => report(1, "{folder}/{folders.list_name}: {mistake.message}")
+      io.Error(error) if error.reason is :not_utf8 =>
+        report(1, "{error.path}: must be saved as UTF-8")
       io.Error(error) => report(3, "{error.unquoted()}")
     }
   }
