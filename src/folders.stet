@@ -21,6 +21,9 @@ pub fn load_list(folder: io.Folder) -> RunList {
       or (last list_file.decode returned decoded and identical(decoded, result))
   }
 
+  claim before io.Folder.read_text(_, name, _) { name == list_name }
+  claim before list_file.decode(text) { last io.Folder.read_text returned read and read == text }
+
   source = folder.read_text(list_name) catch io.Error { reason: :missing, .. } {
     return RunList.new()
   }
@@ -82,10 +85,25 @@ fn has_settings(contents: [u8], run: Run) -> Bool {
 }
 
 pub fn save_list(folder: io.Folder, list: RunList) {
+  // It saves this list, durably, where load_list reads it. A failure isn't hidden.
+  claim before list_file.encode(encoded) { identical(encoded, list) }
+  claim before io.Folder.save(_, name, data, _, durable) {
+    name == list_name and durable and last list_file.encode returned text and data == text.bytes
+  }
+
+  claim if succeeds { io.Folder.save returned _ }
+  claim never uses files except [io.Folder.save]
+
   folder.save(list_name, list_file.encode(list))
 }
 
-pub fn save_table(folder: io.Folder, csv: Str) { folder.save(table_name, csv) }
+pub fn save_table(folder: io.Folder, csv: Str) {
+  // The table never takes the place of the list or a run file.
+  claim before io.Folder.save(_, name, _, _, _) { name == table_name }
+  claim never uses files except [io.Folder.save]
+
+  folder.save(table_name, csv)
+}
 
 pub fn write_runs(folder: io.Folder, runs: [Run]) {
   // A run file never replaces anything.

@@ -23,7 +23,7 @@ fn encode_run(run: Run) -> Text {
 
 // Identities aren't saved but worked out again, so the file can be reformatted or written by hand.
 pub fn decode(source: Str) -> RunList {
-  // The list has just the file's runs, each with its number, under the identity of its settings.
+  // The list has just the file's runs, each as it was saved, under the identity of its settings.
   claim if succeeds {
     any json.decode_saved<SavedList>(text) returned file {
       text == source
@@ -57,7 +57,9 @@ spec fn is_restored(saved: SavedRun, list: RunList) -> Bool {
   settings = read_settings(saved) catch _ { return false }
   list.runs.get(identities.identity(settings)) is some(run)
     and run.number == saved.number
+    and run.batch == saved.batch
     and run.is_pending == saved.pending
+    and run.json == settings.json()
 }
 
 fn read_settings(run: SavedRun) -> json.Tree {
