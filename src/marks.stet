@@ -20,6 +20,7 @@ pub spec fn stand_for(items: [Tree], templates: [Template]) -> Bool {
 
 spec fn stands_for_variation(written: Tree, variation: Variation) -> Bool {
   written.member_named("$vary") is some(:list(items))
+    and has_only_keys(written, ["$vary", "$link"])
     and stand_for(items, variation.values)
     and match variation.link {
       some(link) => written.member_named("$link") == :text(link)
@@ -40,6 +41,7 @@ pub spec fn stands_for_member(key: Text, written: Tree, member: Member) -> Bool 
     :parameter(name, value) => name == key and stands_for(written, value)
     :choice(choice) => choice.key == key
       and written.member_named("$choose") is some(options)
+      and has_only_keys(written, ["$choose"])
       and stands_for_alternatives(options, choice)
   }
 }
@@ -51,4 +53,10 @@ pub spec fn stands_for_alternatives(written: Tree, choice: Choice) -> Bool {
       alternative.name == fields.names[index]
         and stands_for_members(fields.values[index], alternative.members)
     }
+}
+
+// A mark has no other key beside it, which would go unread.
+pub spec fn has_only_keys(written: Tree, keys: [Str]) -> Bool {
+  :object(fields) = written else return true
+  every name in fields.names { keys.has(name) }
 }

@@ -2,7 +2,8 @@
 import json { Tree }
 import ./exclusions { Rule }
 import ./marks {
-  stand_for, stands_for, stands_for_alternatives, stands_for_member, stands_for_members,
+  has_only_keys, stand_for, stands_for, stands_for_alternatives, stands_for_member,
+  stands_for_members,
 }
 import ./places { Place }
 import ./templates {
@@ -207,6 +208,8 @@ fn read_choice(key: Str, options: Tree, place: Place, edit links: List<LinkUse>)
 
 // Refuses any key but the allowed ones, the first of which is the mark itself.
 fn check_keys(marked: Tree, place: Place, allowed: [Str]) {
+  claim succeeds == has_only_keys(marked, allowed)
+
   if marked is :object(fields)
       and fields.names.first_where(key => not allowed.has(key)) is some(extra) {
     fail mistake(place, "{json.quote(extra)} can't be beside {allowed[0]}")
