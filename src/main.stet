@@ -76,6 +76,13 @@ fn update_folder(path: Path, study: Study) -> Plan {
     last folders.load_list returned was and adds_just(was, now, study.runs)
   }
 
+  // Nothing is saved until the list that was read has been checked against the folder.
+  claim before folders.save_list(_, _) {
+    last folders.load_list returned was
+      and last folders.check_list_is_current(_, checked) returned _
+      and identical(checked, was)
+  }
+
   // Numbers are saved before any file has one, so that a crash can't free a number that's in use.
   claim before folders.write_runs(_, runs) {
     last folders.save_list(_, saved) returned _ and every run in runs { saved.lists(run) }
@@ -105,6 +112,11 @@ fn update_folder(path: Path, study: Study) -> Plan {
     last folders.save_list(_, saved) returned _ and every identity, _ in study.runs {
       saved.runs.get(identity) is some(run) and not run.is_pending
     }
+  }
+
+  // The runs that are reported as new are the ones that were given files.
+  claim if succeeds {
+    last folders.write_runs(_, runs) returned _ and runs == result.new_runs
   }
 
   claim never uses files except [
