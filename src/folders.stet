@@ -14,6 +14,11 @@ const table_name = "runs.csv"
 // A file in the folder doesn't agree with the list of runs.
 pub data Conflict { name: Text, message: Text }
 
+pub fn is_list_of(folder: Path, file: Path) -> Bool {
+  // What's denied can't be read either, and the read has the better message, as for a link.
+  io.is_same_file(file, "{folder}/{list_name}") catch io.Error { reason: :denied, .. } { false }
+}
+
 pub fn load_list(folder: io.Folder) -> RunList {
   // Numbering only starts afresh if there's no list, and never because it couldn't be read.
   claim if succeeds {

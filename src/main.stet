@@ -171,10 +171,7 @@ fn execute(options: Options) {
   claim never uses files except [files.read, io.Folder.lock, update_folder]
 
   path = options.folder.path()
-  if io.is_same_file(options.settings.path(), "{path}/{folders.list_name}") {
-    fail ListAsSettings {}
-  }
-
+  if folders.is_list_of(path, options.settings.path()) { fail ListAsSettings {} }
   study = read_study(options.settings)
   for rule in study.idle_rules {
     io.print_error("sweep: warning: {rule.place.name} matches no run")

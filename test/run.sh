@@ -34,3 +34,11 @@ echo '{"mass": {"$vary": []}}' > study.json
 code=0
 "$PROGRAM" study.json runs || code=$?
 test "$code" -eq 1
+
+# A list that's a link is neither followed nor taken for a missing one.
+mkdir linked
+ln -s ../runs/runs.json linked/runs.json
+code=0
+"$PROGRAM" study-4.json linked 2> complaint || code=$?
+test "$code" -eq 3
+grep -q "linked/runs.json: it's a symbolic link" complaint
