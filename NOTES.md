@@ -4,6 +4,10 @@
 - **What format are the settings in?** The spec doesn't say. Settings and run files are JSON, and the settings may have comments.
 - **Where does the list of earlier runs come from?** The command keeps it in the output folder. It can also be written by hand, for runs that were made another way.
 - **Is a run the same once a new parameter is added at the simulator's default?** The command can't know the defaults, so it isn't: runs are compared by all their values. Adding the parameter to the earlier runs in runs.json keeps their numbers.
+- **Should a written run's file have to agree with the list?** Only numbers are compared, so that run files and the list can be edited. Another study's runs.json is therefore accepted if it has all the folder's numbers, and those then stand for its runs. Comparing values would catch that, and refuse those edits.
+- **Should a rule that matches nothing stop the command?** It only warns, since a study may shrink away from a rule. So a misspelled value lets unwanted runs take numbers, with no warning at all if another value in its `$in` matches.
+- **Is a run done once it's written, or once it's printed?** Once it's written. If printing fails, the next command doesn't print those runs, and `batch` in runs.csv says which they were. Waiting for the print could report and write a run twice.
+- **Is there a largest study?** There's no limit, and the whole study is held in memory, even in a dry run. A million small runs take about 1 GB.
 
 ## Rules that must always hold
 1. A run keeps its number as my study grows or shrinks, and no number ever goes to another run.
