@@ -9,7 +9,10 @@ pub type Rule { pub readonly place: Place, conditions: List<Condition> }
 
 type Condition { parameter: Place, check: Check }
 
-type Check = one_of(List<Identity>) | none_of(List<Identity>) | compared(Comparison, Bound)
+type Check = one_of(Spellings) | none_of(Spellings) | compared(Comparison, Bound)
+
+// The distinct values of a list, in its order, each with the JSON that first spelled it.
+type Spellings = Map<Identity, Text>
 
 type Comparison = above | at_least | below | at_most
 type Bound = number(json.Number) | parameter(Place)
@@ -41,6 +44,24 @@ fn Comparison.accepts(self, order: Int) -> Bool {
     :at_least => order >= 0
     :below => order < 0
     :at_most => order <= 0
+  }
+}
+
+// A value that a rule gives for a parameter, by itself or in $in or $not_in.
+pub data ListedValue { parameter: Place, identity: Identity, json: Text }
+
+pub fn Rule.listed_values(self) -> List<ListedValue> {
+  @conditions.flat_map(condition => condition.listed_values())
+}
+
+fn Condition.listed_values(self) -> List<ListedValue> {
+  match @check {
+    :one_of(listed) | :none_of(listed) => listed.map((identity, spelled) => ListedValue {
+      parameter: @parameter,
+      identity,
+      json: spelled,
+    })
+    :compared(_, _) => []
   }
 }
 
@@ -83,7 +104,16 @@ fn read_checks(written: Tree, place: Place, parameters: Parameters) -> List<Chec
     return checks
   }
 
-  [:one_of([read_value(written, place)])]
+  [:one_of(read_values([written], place))]
+}
+
+fn read_values(items: [Tree], place: Place) -> Spellings {
+  var listed = Spellings()
+  for item in items {
+    _ = listed.get_or_insert(read_value(item, place), item.json())
+  }
+
+  listed
 }
 
 // No run has a mark in it, so the runs that such a value was meant to exclude would get numbers.
@@ -99,7 +129,7 @@ fn read_value(written: Tree, place: Place) -> Identity {
 fn read_check(mark: Str, operand: Tree, place: Place, parameters: Parameters) -> Check {
   if mark is "$in" | "$not_in" {
     :list(items) = operand else fail mistake(place, "{mark} needs a list of values")
-    listed = items.map(item => read_value(item, place))
+    listed = read_values(items, place)
     return if mark == "$in" { :one_of(listed) } else { :none_of(listed) }
   }
 

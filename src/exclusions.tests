@@ -55,6 +55,22 @@ test "a condition never matches a run that lacks its parameter" {
   expect excluded_by(`{"disk.m": "x", "disk.y": 1}`) == "e"
 }
 
+fn listed_by(rule: Str) -> List<Text> {
+  study = settings.parse(source.replace("RULE", rule))
+  study.rules[0].listed_values().map(value => "{value.parameter.name} {value.json}")
+}
+
+test "a rule lists its plain values and those in its lists, but not its bounds" {
+  expect listed_by(`{"masses": [2, 2.0], "id": "a"}`) == [`id "a"`, "masses [2,2.0]"]
+  expect listed_by(`{"id": {"$not_in": [3, 1], "$above": 5, "$in": [2, 1]}}`)
+    == ["id 2", "id 1", "id 3", "id 1"]
+  expect listed_by(`{"id": {"$in": [], "$at_most": "disk.gas"}}`).is_empty()
+}
+
+test "equal values in a list are listed once, with the first spelling" {
+  expect listed_by(`{"id": {"$in": [4.5e1, "45", 45, 45.0]}}`) == ["id 4.5e1", `id "45"`]
+}
+
 test "a malformed rule is refused" {
   (rule, reason) = each(
     (`{"orbit.angel": 1}`, `no run has a parameter "orbit.angel"`),
