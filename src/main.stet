@@ -173,9 +173,7 @@ fn execute(options: Options) {
   path = options.folder.path()
   if folders.is_list_of(path, options.settings.path()) { fail ListAsSettings {} }
   study = read_study(options.settings)
-  for rule in study.idle_rules {
-    io.print_error("sweep: warning: {rule.place.name} matches no run")
-  }
+  for warning in study.warnings { io.print_error("sweep: warning: {warning.message()}") }
 
   plan = if options.dry_run { preview_folder(path, study) } else { update_folder(path, study) }
   io.with_stdout(add => add(plan.differences.excerpt(plan.new_runs)))

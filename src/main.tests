@@ -147,8 +147,102 @@ test "exclusions and duplicates use no numbers, and are reported" {
     write_file("in", `{"a": {"$vary": [1, 2, 2.0, 3]}, "$exclude": [{"a": 1}, {"a": 9}]}`)
     expect run_command("in out") == CommandResult {
       stdout: "file           a\nrun-0001.json  2\nrun-0002.json  3\n",
-      stderr: "sweep: warning: $exclude[1] matches no run\n"
+      stderr: "sweep: warning: $exclude[1]: a is never 9\n"
+        + "sweep: warning: $exclude[1] matches no run\n"
         + "2 runs: 2 new, 0 earlier; 1 excluded; 1 duplicate merged\n",
+    }
+  })
+}
+
+fn warned(stdout: Str, warnings: [Str], count: Str) -> CommandResult {
+  lines = warnings.map(warning => "sweep: warning: {warning}\n")
+  CommandResult { stdout, stderr: "{lines.join("")}{count}\n" }
+}
+
+const models = `"model": {"$choose": {"none": {}, "thick": {}, "thin": {}}}`
+
+fn write_study(parameters: Str, rules: Str) {
+  write_file("in", "\{{parameters}, \"$exclude\": [{rules}]}")
+}
+
+test "a misspelled value in $not_in gets a warning" {
+  with_tool(() => {
+    write_study(
+      `"angle": {"$vary": [0, 45]}, ` + models,
+      `{"model": {"$not_in": ["thin", "thik"]}}`,
+    )
+    expect run_command("in out") == warned(
+      "file           angle\nrun-0001.json  0\nrun-0002.json  45\n",
+      [`$exclude[0]: model is never "thik"`],
+      "2 runs: 2 new, 0 earlier; 4 excluded",
+    )
+  })
+}
+
+test "a misspelled value in $in gets a warning, in a dry run too" {
+  with_tool(() => {
+    write_study(`"disk": {` + models + `}`, `{"disk.model": {"$in": ["thin", "thik"]}}`)
+    expect run_command("--dry-run in out") == warned(
+      "file           disk.model\nrun-0001.json  none\nrun-0002.json  thick\n",
+      [`$exclude[0]: disk.model is never "thik"`],
+      "2 runs: 2 new, 0 earlier; 1 excluded (dry run: nothing was written)",
+    )
+  })
+}
+
+test "a hidden character in a rule's value shows in its warning" {
+  with_tool(() => {
+    write_study(models, `{"model": {"$in": ["none", "thin\u200e"]}}`)
+    expect run_command("in out") == warned(
+      "file           model\nrun-0001.json  thick\nrun-0002.json  thin\n",
+      [`$exclude[0]: model is never "thin\u200e"`],
+      "2 runs: 2 new, 0 earlier; 1 excluded",
+    )
+  })
+}
+
+test "a rule's values are compared as runs are, and earlier runs don't count" {
+  with_tool(() => {
+    write_study(
+      `"angle": {"$vary": [0, 30, 45, 90]}`,
+      `{"angle": {"$below": 10}}, {"angle": {"$in": [4.5e1, "90"]}}`,
+    )
+    expect run_command("in out") == warned(
+      "file           angle\nrun-0001.json  30\nrun-0002.json  90\n",
+      [`$exclude[1]: angle is never "90"`],
+      "2 runs: 2 new, 0 earlier; 2 excluded",
+    )
+
+    write_study(`"angle": {"$vary": [30, 60, 75]}`, `{"angle": {"$in": [75, 9.0e1, 90]}}`)
+    expect run_command("in out") == warned(
+      "file           angle\nrun-0003.json  60\n",
+      ["$exclude[0]: angle is never 9.0e1"],
+      "2 runs: 1 new, 1 earlier; 1 excluded",
+    )
+  })
+}
+
+test "a plain value gets a warning, even if another parameter has it" {
+  with_tool(() => {
+    write_study(`"angle": {"$vary": [0, 45]}, "steps": 90`, `{"angle": 90}`)
+    expect run_command("in out") == warned(
+      "file           angle\nrun-0001.json  0\nrun-0002.json  45\n",
+      ["$exclude[0]: angle is never 90", "$exclude[0] matches no run"],
+      "2 runs: 2 new, 0 earlier",
+    )
+  })
+}
+
+test "a warning changes no run, number or file" {
+  with_tool(() => {
+    rule = each(`{"model": {"$in": [LIST]}}`, `{"model": {"$not_in": [LIST]}}`)
+    write_study(models, rule.replace("LIST", `"thin"`))
+    quiet = run_command("in quiet")
+    write_study(models, rule.replace("LIST", `"thik", "thin"`))
+    expect run_command("in out")
+      == warned(quiet.stdout, [`$exclude[0]: model is never "thik"`], quiet.stderr.trim())
+    for name in ["runs.json", "runs.csv", "run-0001.json", "run-0002.json", "run-0003.json"] {
+      expect read_file("out/{name}") == read_file("quiet/{name}")
     }
   })
 }

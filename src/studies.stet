@@ -5,6 +5,7 @@ import ./exclusions { Rule }
 import ./expansion { Combinations }
 import ./identities { Identity }
 import ./settings { Settings }
+import ./warnings { UnseenValues, Warning }
 
 pub type Study {
   // Each run's JSON, as the first of its combinations spelled it, in the order of expansion.
@@ -12,7 +13,8 @@ pub type Study {
   pub readonly excluded_count: Int = 0,
   pub readonly duplicate_count: Int = 0,
   // The rules that have matched nothing, which is often a slip.
-  pub readonly idle_rules: List<Rule>,
+  idle_rules: List<Rule>,
+  pub readonly warnings: List<Warning> = [],
 }
 
 pub fn expand(settings: Settings) -> Study {
@@ -39,6 +41,7 @@ pub fn expand(settings: Settings) -> Study {
   }
 
   var study = Study { idle_rules: settings.rules }, all = Combinations(settings.template)
+  var unseen = UnseenValues(settings.rules)
   while all.next() is some(combination) {
     // The study has just the runs given so far that no rule matches.
     invariant every identity, spelled in study.runs {
@@ -54,8 +57,10 @@ pub fn expand(settings: Settings) -> Study {
     }
 
     study.offer(combination, settings.rules)
+    unseen.cross_off(combination)
   }
 
+  study.warnings = warnings.collect(settings.rules, unseen, study.idle_rules)
   study
 }
 

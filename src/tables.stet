@@ -5,6 +5,7 @@ import unicode
 import ./identities { Identity }
 import ./places { Place }
 import ./run_lists { Run, RunList, file_name }
+import ./values
 
 // A row for each run in the list, and a column for each parameter on which some two of them differ.
 pub type Table { rows: List<Row>, columns: List<Column> }
@@ -124,19 +125,5 @@ pub fn Table.excerpt(self, runs: [Run]) -> Text {
     if numbers.has(row.number) { lines.push([file_name(row.number)] + @cells(index)) }
   }
 
-  unicode.format_table(lines.map(line => line.map(cell => escape_hidden(cell))), [])
-}
-
-// Uses JSON's escapes for what a terminal wouldn't show, since two runs may differ in just that.
-fn escape_hidden(text: Str) -> Text {
-  var shown = ""
-  for char in text.chars {
-    if unicode.is_printable(char) and not unicode.is_default_ignorable(char) {
-      shown.push_char(char)
-    } else {
-      for unit in "{char}".to_utf16() { shown.add("\\u{unit.hex(4)}") }
-    }
-  }
-
-  shown
+  unicode.format_table(lines.map(line => line.map(cell => values.escape_hidden(cell))), [])
 }

@@ -1,5 +1,6 @@
 // Reads JSON, and puts its numbers in order.
 import json { Tree }
+import unicode
 import ./places { Place }
 
 // Something in a file that its author has to correct.
@@ -63,4 +64,18 @@ fn check_comparable(node: json.Node, place: Place) {
     }
     else => {}
   }
+}
+
+// Uses JSON's escapes for what a terminal wouldn't show, since values may differ in just that.
+pub fn escape_hidden(text: Str) -> Text {
+  var shown = ""
+  for char in text.chars {
+    if unicode.is_printable(char) and not unicode.is_default_ignorable(char) {
+      shown.push_char(char)
+    } else {
+      for unit in "{char}".to_utf16() { shown.add("\\u{unit.hex(4)}") }
+    }
+  }
+
+  shown
 }
