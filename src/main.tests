@@ -93,6 +93,9 @@ test "a study keeps its numbers as it's respelled, reordered, grown and shrunk" 
       write_file("in", sketches.source_of(version, edit rng, rules))
       outcome = run_command("in out")
       expect outcome.exit_code == 0
+      warnings = outcome.stderr.lines().filter_map(line => line.strip_prefix("sweep: warning: "))
+      expect warnings.map(warning => sketches.respell_warning(warning))
+        == sketches.warnings_of(version, rules)
 
       earlier_count = numbered.size
       wanted = sketches.runs_of(version, rules)

@@ -304,7 +304,7 @@ pub type Check =
 pub type Comparison = above | at_least | below | at_most
 pub type Bound = number(Int) | parameter(Text)
 
-// Draws up to six rules, from the parameters and values that these runs have.
+// Draws up to six rules on the parameters that these runs have, mostly with their own values.
 pub fn draw_rules(edit rng: Rng, runs: [Sketch]) -> List<Rule> {
   var seen = Map<Text, List<Sketch>>()
   for run in runs {
@@ -314,6 +314,8 @@ pub fn draw_rules(edit rng: Rng, runs: [Sketch]) -> List<Rule> {
   // A parameter that never changes matches all runs or none, so those that do are drawn more often.
   names = seen.keys().flat_map(name => List.filled(if seen[name].size > 1 { 6 } else { 1 }, name))
   if names.is_empty() { return [] }
+  strays =
+    seen.values().flat_map(values => values) + List.filled_by(atoms.size, atom => Sketch.atom(atom))
   List.filled_by(rng.below(7), _ => {
     // Many conditions seldom hold together by chance, so each is drawn a few times, to suit one
     // run.
@@ -321,7 +323,7 @@ pub fn draw_rules(edit rng: Rng, runs: [Sketch]) -> List<Rule> {
     var rule = Rule()
     for name in rng.sample(names, rng.between(1, 6)) {
       for _ in 0..3 {
-        rule[name] = draw_check(edit rng, seen[name], names)
+        rule[name] = draw_check(edit rng, seen[name], strays, names)
         if matches(rule, aim) { break }
       }
     }
@@ -330,11 +332,12 @@ pub fn draw_rules(edit rng: Rng, runs: [Sketch]) -> List<Rule> {
   })
 }
 
-fn draw_check(edit rng: Rng, seen: [Sketch], names: [Text]) -> Check {
+fn draw_check(edit rng: Rng, seen: [Sketch], strays: [Sketch], names: [Text]) -> Check {
   match rng.below(if seen.any(value => number_in(value) is not none) { 7 } else { 4 }) {
+    0 if rng.chance(0.2) => :equals(strays[rng.below(strays.size)])
     0 => :equals(seen[rng.below(seen.size)])
-    1 => :among(rng.sample(seen, rng.below(6)))
-    2 => :not_among(rng.sample(seen, rng.below(6)))
+    1 => :among(draw_listed(edit rng, seen, strays))
+    2 => :not_among(draw_listed(edit rng, seen, strays))
     else => :compared(Map.of(rng.sample(Comparison.all, rng.between(1, 3)), comparison => {
       other = names[rng.below(names.size)]
       (
@@ -343,6 +346,13 @@ fn draw_check(edit rng: Rng, seen: [Sketch], names: [Text]) -> Check {
       )
     }))
   }
+}
+
+// A stray value may be another parameter's, or none's, or repeat one that's in the list.
+fn draw_listed(edit rng: Rng, seen: [Sketch], strays: [Sketch]) -> List<Sketch> {
+  var listed = rng.sample(seen, rng.below(6)) + rng.sample(strays, rng.below(4))
+  rng.shuffle(edit listed)
+  listed
 }
 
 // Every value inside a run, by the name that README.md gives it.
@@ -402,6 +412,43 @@ pub fn runs_of(sketch: Sketch, rules: [Rule]) -> List<Sketch> {
   }
 
   runs
+}
+
+// Returns the warnings that the rules should get, with each value in its usual spelling.
+pub fn warnings_of(sketch: Sketch, rules: [Rule]) -> List<Text> {
+  runs = combinations(sketch)
+  parameters = runs.map(run => parameters_of(run))
+  var warnings = List<Text>()
+  for index, rule in rules {
+    for name in rule.keys().sorted() {
+      listed: List<Sketch> = match rule[name] {
+        :equals(value) => [value]
+        :among(values) | :not_among(values) => values
+        :compared(_) => []
+      }
+
+      for at, value in listed {
+        if not listed[..at].has(value) and parameters.all(run => run.get(name) != value) {
+          warnings.push("$exclude[{index}]: {name} is never {usual_spelling(value)}")
+        }
+      }
+    }
+
+    if not runs.any(run => matches(rule, run)) { warnings.push("$exclude[{index}] matches no run") }
+  }
+
+  warnings
+}
+
+// Gives the value in one of sweep's warnings its usual spelling.
+pub fn respell_warning(warning: Str) -> Text {
+  (start, some(value)) = warning.cut_text(" is never ") else return warning
+  "{start} is never {usual_spelling(run_in(value))}"
+}
+
+fn usual_spelling(value: Sketch) -> Text {
+  var rng = random.new(0)
+  write(value, edit rng)
 }
 
 fn write_rule(rule: Rule, edit rng: Rng) -> Text {

@@ -43,4 +43,6 @@ test "drawn rules exclude just the runs that the model's do" (seed: u64) {
   }
 
   expect study.idle_rules.map(rule => rule.place.name) == idle
+  expect study.warnings.map(warning => sketches.respell_warning(warning.message()))
+    == sketches.warnings_of(sketch, rules)
 }
