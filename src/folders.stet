@@ -9,7 +9,7 @@ import ./tables
 import ./values { Mistake }
 
 pub const list_name = "runs.json"
-const table_name = "runs.csv"
+pub const table_name = "runs.csv"
 
 // A file in the folder doesn't agree with the list of runs.
 pub data Conflict { name: Text, message: Text }

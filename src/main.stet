@@ -26,6 +26,9 @@ type BadSettings { message: Text }
 // The command line gives the folder's own list of runs as the settings.
 type ListAsSettings {}
 
+// The new runs couldn't be printed. No later command will print those that were written.
+type PrintFailed { error: io.Error, written: List<Run> }
+
 type Plan { list: RunList, new_runs: List<Run>, differences: Table }
 
 fn read_study(file: cli.File) -> Study {
@@ -176,13 +179,36 @@ fn execute(options: Options) {
   for warning in study.warnings { io.print_error("sweep: warning: {warning.message()}") }
 
   plan = if options.dry_run { preview_folder(path, study) } else { update_folder(path, study) }
-  io.with_stdout(add => add(plan.differences.excerpt(plan.new_runs)))
+  io.write_stdout(plan.differences.excerpt(plan.new_runs)) catch error {
+    fail PrintFailed { error, written: if options.dry_run { [] } else { plan.new_runs } }
+  }
+
   suffix = if options.dry_run { " (dry run: nothing was written)" } else { "" }
   io.print_error(summary(study, plan.new_runs.size) + suffix)
 }
 
 fn report(exit_code: u8, message: Str) -> u8 {
   io.report(exit_code, "sweep: {system.unquoted_line(message)}")
+}
+
+fn unprinted_notice(written: [Run], folder: Str) -> Text {
+  batches = Set.of(written.map(run => run.batch)).keys().sorted()
+  noun = if batches.size == 1 { "batch" } else { "batches" }
+  numbers = batches.map(batch => "{batch}").join(", ")
+  "{written.size.with_noun("new run was", "new runs were")} written, but printing failed: "
+    + "see {noun} {numbers} in {folder}/{folders.table_name}"
+}
+
+fn report_failed_print(failure: PrintFailed, folder: Str) -> u8 {
+  // A closed pipe gets no error message, and the code that a shell gives for SIGPIPE.
+  exit_code: u8 = if failure.error.reason is :closed {
+    141
+  } else {
+    report(3, failure.error.unquoted())
+  }
+
+  if failure.written.is_empty() { return exit_code }
+  report(exit_code, unprinted_notice(failure.written, folder))
 }
 
 fn main() -> u8 {
@@ -195,6 +221,7 @@ fn main() -> u8 {
       BadSettings(bad) => report(1, "{options.settings.text()}: {bad.message}")
       folders.Conflict(conflict) => report(1, "{folder}/{conflict.name}: {conflict.message}")
       Mistake(mistake) => report(1, "{folder}/{folders.list_name}: {mistake.message}")
+      PrintFailed(failure) => report_failed_print(failure, folder)
       io.Error(error) if error.reason is :not_utf8 =>
         report(1, "{error.path}: must be saved as UTF-8")
       io.Error(error) => report(3, "{error.unquoted()}")

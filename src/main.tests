@@ -3,7 +3,8 @@ import csv
 import json
 import random
 import server/scenarios {
-  CommandResult, check_concurrent, power_loss, read_file, remove_file, run_command, write_file,
+  CommandResult, check_concurrent, power_loss, read_file, remove_file, run_command, start_command,
+  write_file,
 }
 import ./sketches { Sketch }
 
@@ -276,6 +277,58 @@ test "each kind of failure has its exit code, and writes nothing" {
     write_file("out/runs.json", "")
     expect run_command("small out") == refused("out/runs.json: must be JSON, but is empty")
     expect read_file("out/runs.json") == "" and run_file(1) is none
+  })
+}
+
+// test/run.sh tries standard output on a full disk, which a scene doesn't have.
+fn run_with_closed_output(arguments: Str) -> Text {
+  command = start_command(arguments)
+  command.close_output()
+  expect command.wait_for_exit(10s) == 141
+  command.stderr()
+}
+
+test "a failed print gives the batch of the runs that were written, and they stay done" {
+  with_tool(() => {
+    sweep("small out")
+    expect run_with_closed_output("grown out/")
+      == "sweep: 2 new runs were written, but printing failed: see batch 2 in out/runs.csv\n"
+    expect run_file(3) is not none and run_file(4) is not none
+    expect (read_file("out/runs.csv") else "").ends_with(
+      "3,run-0003.json,2,yes,3\n4,run-0004.json,2,yes,4\n"
+    )
+    expect run_command("grown out") == CommandResult { stderr: "4 runs: 0 new, 4 earlier\n" }
+
+    expect run_with_closed_output("other out")
+      == "sweep: 1 new run was written, but printing failed: see batch 3 in out/runs.csv\n"
+  })
+}
+
+test "a failed print gives the earlier batches of just the pending runs that were written" {
+  with_tool(() => {
+    write_file(
+      "out/runs.json",
+      `
+        {"runs": [
+          {"number": 1, "batch": 10, "pending": true, "settings": {"mass": 1}},
+          {"number": 2, "batch": 2, "pending": true, "settings": {"mass": 2}},
+          {"number": 3, "batch": 10, "pending": true, "settings": {"mass": 3}},
+          {"number": 4, "batch": 11, "settings": {"mass": 4}},
+          {"number": 5, "batch": 12, "pending": true, "settings": {"mass": 5}}
+        ]}
+        `,
+    )
+    (masses, count, batches) =
+      each(("[1, 3, 4]", 2, "batch 10"), ("[1, 2, 3, 4, 6]", 4, "batches 2, 10, 13"))
+    write_file("in", `{"mass": {"$vary": ` + masses + `}}`)
+    expect run_with_closed_output("in out")
+      == "sweep: {count} new runs were written, but printing failed: see {batches} in out/runs.csv\n"
+  })
+}
+
+test "a dry run whose print fails doesn't say that runs were written" {
+  with_tool(() => {
+    expect run_with_closed_output("--dry-run small out") == "" and run_file(1) is none
   })
 }
 

@@ -42,3 +42,15 @@ code=0
 "$PROGRAM" study-4.json linked 2> complaint || code=$?
 test "$code" -eq 3
 grep -q "linked/runs.json: it's a symbolic link" complaint
+
+# A failed print says that runs were written, unless it's a dry run. With none, nothing can fail.
+print_to_full_disk() { "$PROGRAM" "$@" study-4.json unprinted > /dev/full || echo "exit $?"; }
+{ print_to_full_disk --dry-run; print_to_full_disk; print_to_full_disk; } > complaint 2>&1
+diff - complaint <<END
+sweep: standard output: the disk is full
+exit 3
+sweep: standard output: the disk is full
+sweep: 2 new runs were written, but printing failed: see batch 1 in unprinted/runs.csv
+exit 3
+2 runs: 0 new, 2 earlier
+END
