@@ -50,11 +50,29 @@ fn Comparison.accepts(self, order: Int) -> Bool {
 // A value that a rule gives for a parameter, by itself or in $in or $not_in.
 pub data ListedValue { parameter: Place, identity: Identity, json: Text }
 
+pub spec fn ListedValue.is_in(self, run: Tree) -> Bool {
+  @parameter.value_in(run) is some(found) and identities.identity(found) == @identity
+}
+
+pub spec fn Rule.lists(self, value: ListedValue) -> Bool {
+  any condition in @conditions { condition.lists(value) }
+}
+
+spec fn Condition.lists(self, value: ListedValue) -> Bool {
+  @parameter == value.parameter
+    and @check is :one_of(listed) | :none_of(listed)
+    and listed.get(value.identity) == value.json
+}
+
 pub fn Rule.listed_values(self) -> List<ListedValue> {
+  claim every value: ListedValue { result.has(value) == @lists(value) }
+
   @conditions.flat_map(condition => condition.listed_values())
 }
 
 fn Condition.listed_values(self) -> List<ListedValue> {
+  claim every value: ListedValue { result.has(value) == @lists(value) }
+
   match @check {
     :one_of(listed) | :none_of(listed) => listed.map((identity, spelled) => ListedValue {
       parameter: @parameter,

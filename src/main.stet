@@ -171,6 +171,14 @@ fn execute(options: Options) {
     last studies.expand returned expanded and identical(expanded, study)
   }
 
+  // Once the folder is updated, only the print can fail, and that failure has just the new runs.
+  claim after update_folder returned plan {
+    (succeeds and io.write_stdout returned _)
+      or (fails PrintFailed(failure) and failure.written == plan.new_runs)
+  }
+
+  claim if options.dry_run and fails PrintFailed(failure) { failure.written.is_empty() }
+
   claim never uses files except [files.read, io.Folder.lock, update_folder]
 
   path = options.folder.path()

@@ -1,9 +1,10 @@
 // Collects the distinct runs that a settings file asks for.
 import json { Tree }
 import ./combinations { Combination, is_combination }
-import ./exclusions { Rule }
+import ./exclusions { ListedValue, Rule }
 import ./expansion { Combinations }
 import ./identities { Identity }
+import ./places { Place }
 import ./settings { Settings }
 import ./warnings { UnseenValues, Warning }
 
@@ -40,6 +41,34 @@ pub fn expand(settings: Settings) -> Study {
     }
   }
 
+  // A rule's value gets a warning unless some combination has it, excluded or not.
+  claim every rule in settings.rules {
+    every value: ListedValue {
+      if rule.lists(value) and not result.warnings.has(:absent_value(rule.place, value)) {
+        any found: Combination {
+          is_combination(settings.template, found) and value.is_in(found.run)
+        }
+      }
+    }
+  }
+
+  // Such a warning is true: that rule lists the value, and however the picks are made, their run
+  // doesn't have it.
+  claim every place: Place, value: ListedValue {
+    if result.warnings.has(:absent_value(place, value)) {
+      (any rule in settings.rules { rule.place == place and rule.lists(value) })
+        and every wanted: Combination {
+          if is_combination(settings.template, wanted) {
+            any found: Combination {
+              is_combination(settings.template, found)
+                and found.picks == wanted.picks
+                and not value.is_in(found.run)
+            }
+          }
+        }
+    }
+  }
+
   var study = Study { idle_rules: settings.rules }, all = Combinations(settings.template)
   var unseen = UnseenValues(settings.rules)
   while all.next() is some(combination) {
@@ -56,11 +85,23 @@ pub fn expand(settings: Settings) -> Study {
       is_excluded(found.run, settings.rules) or study.runs.has(identities.identity(found.run))
     }
 
+    invariant every value: ListedValue {
+      if settings.rules.any(rule => rule.lists(value)) {
+        unseen.has(value) == every found in all.given { not value.is_in(found.run) }
+      }
+    }
+
     study.offer(combination, settings.rules)
     unseen.cross_off(combination)
   }
 
   study.warnings = warnings.collect(settings.rules, unseen, study.idle_rules)
+  prove every place: Place, value: ListedValue {
+    if study.warnings.has(:absent_value(place, value)) {
+      every found in all.given { not value.is_in(found.run) }
+    }
+  }
+
   study
 }
 

@@ -20,6 +20,10 @@ pub fn Warning.message(self) -> Text {
 pub type UnseenValues { by_parameter: Map<Place, Set<Identity>> }
 
 pub fn UnseenValues.new(rules: [Rule]) -> UnseenValues {
+  claim every value: ListedValue {
+    if rules.any(rule => rule.lists(value)) { result.has(value) }
+  }
+
   var unseen = UnseenValues { by_parameter: Map() }
   for value in rules.flat_map(rule => rule.listed_values()) {
     unseen.by_parameter.get_or_insert(value.parameter, Set()).add(value.identity)
@@ -33,7 +37,16 @@ pub fn UnseenValues.has(self, value: ListedValue) -> Bool {
 }
 
 pub fn UnseenValues.cross_off(edit self, combination: Tree) {
+  claim every value: ListedValue {
+    @has(value) == ((old self).has(value) and not value.is_in(combination))
+  }
+
   for parameter, edit unseen in @by_parameter {
+    invariant every value: ListedValue {
+      @has(value)
+        == ((old self).has(value) and (_rest.has(value.parameter) or not value.is_in(combination)))
+    }
+
     if not unseen.is_empty() and parameter.value_in(combination) is some(found) {
       unseen.swap_remove(identities.identity(found))
     }
@@ -42,15 +55,23 @@ pub fn UnseenValues.cross_off(edit self, combination: Tree) {
 
 // Goes rule by rule, once every combination has been seen. An idle rule is one that matched none.
 pub fn collect(rules: [Rule], unseen: UnseenValues, idle_rules: [Rule]) -> List<Warning> {
-  idle_places = Set.of(idle_rules.map(rule => rule.place))
-  var warnings = List<Warning>()
-  for rule in rules {
-    for value in rule.listed_values() {
-      if unseen.has(value) { warnings.push(:absent_value(rule.place, value)) }
-    }
-
-    if idle_places.has(rule.place) { warnings.push(:idle_rule(rule.place)) }
+  claim every place: Place, value: ListedValue {
+    result.has(:absent_value(place, value))
+      == (unseen.has(value) and any rule in rules { rule.place == place and rule.lists(value) })
   }
 
+  idle_places = Set.of(idle_rules.map(rule => rule.place))
+  rules.flat_map(rule => warnings_about(rule, unseen, idle_places.has(rule.place)))
+}
+
+fn warnings_about(rule: Rule, unseen: UnseenValues, is_idle: Bool) -> List<Warning> {
+  claim every place: Place, value: ListedValue {
+    result.has(:absent_value(place, value))
+      == (unseen.has(value) and rule.place == place and rule.lists(value))
+  }
+
+  absent = rule.listed_values().filter(value => unseen.has(value))
+  var warnings = absent.map(value => Warning.absent_value(rule.place, value))
+  if is_idle { warnings.push(:idle_rule(rule.place)) }
   warnings
 }
