@@ -18,6 +18,7 @@ proof fn is_the_next(given: [Combination], template: Template, starts: [Size], n
   } by {
     ordering.combinations_are_comparable(template, wanted.picks, wanted.run, next.picks, next.run)
     if given.last() is some(last) {
+      // No combination lies between the last one and the next.
       ordering.a_turn_skips_nothing(last.picks, starts, next.picks, wanted.picks)
     }
   }
