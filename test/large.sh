@@ -18,3 +18,12 @@ models=$(for model in $(seq 100); do echo "\"m$model\": {\"scale\": $(vary 10)},
 echo '{"model": {"$choose": {'"$models"'}}}' > models.json
 "$PROGRAM" models.json models > printed 2> summary
 echo '1,000 runs: 1,000 new, 0 earlier' | diff - summary
+
+# Of a rule's 100,000 values, the study has 10.
+echo '{"a": '"$(vary 1000)"', "b": '"$(vary 100)"',
+  "$exclude": [{"a": {"$in": ['"$(seq -s, 991 100990)"']}}]}' > listed.json
+"$PROGRAM" --dry-run listed.json listed > printed 2> warnings
+{
+  seq 1001 100990 | sed 's/^/sweep: warning: $exclude[0]: a is never /'
+  echo '99,000 runs: 99,000 new, 0 earlier; 1,000 excluded (dry run: nothing was written)'
+} | cmp - warnings
