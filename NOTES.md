@@ -2,16 +2,22 @@
 
 ## Rules that must always hold
 1. A run keeps its number as my study grows or shrinks, and no number ever goes to another run.
-2. Runs with equal values are one run, whatever the order of their keys or the spelling of their decimals. Runs that differ, however slightly, are never merged.
+2. Runs with equal values are one run, whatever the order of their keys or the spelling of their decimals. So are a run that leaves a parameter out and one that sets it to its declared default. Runs that differ in any other way, however slightly, are never merged.
 3. I get every combination that I asked for, once, and none that I excluded. A parameter inside an unchosen alternative never creates extra runs.
 4. Lists that vary together have equal lengths, and never get out of step.
 5. Only new runs get files. A run file is never overwritten, and an interrupted command loses no run.
 6. The table tells every run from every other.
 7. I'm warned about a value in a rule exactly when no combination has it at that path.
 8. A warning never changes which runs I get, their numbers or their files.
+9. Once my folder has recorded a default, no command drops or changes it. It's recorded no later than the numbers that depend on it.
+10. Declaring a default never changes an earlier run's number, listed settings or file.
 
 ## Other rules
-- Runs are compared by all their values, so adding a parameter makes new runs, even at the simulator's default. Adding it to the earlier runs in runs.json keeps their numbers.
+- Runs are compared by all their values, so adding a parameter makes new runs, except at its declared default.
+- A default's path has to be spelled just as a rule or the table spells it, so `["gas"]` and `galaxies[01].gas` are malformed. So is a path that no run could have: one that starts with a list item, has a key that starts with `$`, or is over 100 levels deep.
+- A default that doesn't apply to a run adds none of the objects on its way. So `gas.clouds[0].mass` doesn't make `{}` and `{"gas": {}}` one run.
+- A refusal of defaults names one mistake. A dropped or changed default comes first, then a misspelled one, and then two runs that would be equal. It doesn't create a missing folder.
+- runs.json has its defaults in sorted order, each as it was first spelled. It has no `"defaults"` if there are none.
 - runs.json is trusted over the files of written runs. Their numbers are compared with it, and their values aren't.
 - There's no largest study.
 - A run is done once it's written, so no later command prints it. If the print fails, the command says how many new runs it wrote, and gives each of their batches once, in rising order. A dry run never says that.
@@ -29,6 +35,6 @@
 - Equal values in one list get one warning, with the first spelling. It shows the value as JSON on one line, with its keys sorted. Hidden characters in the value or the path are shown as escapes.
 - JSON is refused if it repeats a key, has half a surrogate pair or an exponent of over 15 digits, or nests more than 100 levels deep.
 - A list of runs is refused if it repeats a number or a run, or if a run file or the table has a number that it doesn't. So is a runs.csv that isn't this command's table.
-- A run is marked `"pending": true` in the list until its file is safely written. It counts as new the next time that a study asks for it, so adding that mark by hand brings a deleted file back.
+- A run is marked `"pending": true` in the list until its file is safely written. It counts as new the next time that a study asks for it, so adding that mark by hand brings a deleted file back. A file that's already there has to have its listed settings, with no default added or left out.
 - The folder's own runs.json is refused as the settings file, as a wrong command line.
 - Commands on the same folder wait for each other.
