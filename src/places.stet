@@ -1,5 +1,9 @@
 // Names the parts of nested settings. Messages, exclusions and the table all use these names.
 import json { Tree }
+import scan { Scanner }
+
+// How many levels deep JSON may nest, and so how many steps a parameter's place can have.
+pub const max_depth = 100
 
 type Step = member(Text) | item(Int)
 
@@ -27,6 +31,54 @@ pub fn Place.item(self, index: Int) -> Place {
 
 fn needs_quotes(key: Str) -> Bool {
   key.is_empty() or key.bytes.any(byte => byte < ' ' or byte is '.' | '[' | ']' | '"')
+}
+
+// Returns the place with just this name, or none if no run could have a value there.
+pub fn parse(name: Str) -> Place? {
+  var steps = List<Step>(), scanner = scan.new(name)
+  while not scanner.is_at_end() { steps.push(try read_step(edit scanner)) }
+  if steps.size > max_depth or steps.first() is not some(:member(_)) { return none }
+  if steps.any(step => step is :member(key) and key.starts_with("$")) { return none }
+
+  // A place has one name, so this refuses any stray or missing punctuation.
+  place = place_after(steps)
+  if place.name == name { place } else { none }
+}
+
+fn place_after(steps: [Step]) -> Place {
+  last = steps.last() else return Place.top()
+  parent = place_after(steps[..steps.size - 1])
+  match last {
+    :member(key) => parent.member(key)
+    :item(index) => parent.item(index)
+  }
+}
+
+const key_ends = ascii_set(".[")
+
+fn read_step(edit scanner: Scanner) -> Step? {
+  if not scanner.eat("[") {
+    _ = scanner.eat(".")
+    return :member(scanner.eat_until_one_of(key_ends))
+  }
+
+  step: Step = if scanner.rest.starts_with(`"`) {
+    :member(try read_quoted(edit scanner))
+  } else {
+    :item(try scanner.eat_until(']').parse_digits(10))
+  }
+
+  if scanner.eat("]") { step } else { none }
+}
+
+fn read_quoted(edit scanner: Scanner) -> Text? {
+  start = scanner.offset()
+  _ = scanner.next()
+  loop {
+    char = try scanner.next()
+    if char == '"' { return json.unquote(scanner.text_since(start)) }
+    if char == '\\' { _ = scanner.next() }
+  }
 }
 
 // Returns the value at this place, or none if the settings have nothing there.

@@ -29,7 +29,12 @@ pub fn mark_inside(value: Tree) -> Text? {
 // sorted, so that nothing after this can depend on the order that they were written in.
 pub fn parse(source: Str) -> Tree {
   // Repeated keys are refused below, where the message can say which one it is.
-  options = json.Options { allow_comments: true, allow_duplicates: true }
+  options = json.Options {
+    allow_comments: true,
+    allow_duplicates: true,
+    max_depth: places.max_depth,
+  }
+
   doc = json.parse_with(source, options) catch e { fail json_mistake(e) }
 
   // Each such half would become U+FFFD, and so two different strings or keys could look equal.
