@@ -29,6 +29,12 @@ pub fn Place.item(self, index: Int) -> Place {
   Place { name: "{@name}[{index}]", steps: @steps + [:item(index)] }
 }
 
+pub fn Place.is_item(self) -> Bool { @steps.last() is some(:item(_)) }
+
+pub fn Place.is_inside(self, outer: Place) -> Bool {
+  outer.steps.size < @steps.size and @steps[..outer.steps.size] == outer.steps
+}
+
 fn needs_quotes(key: Str) -> Bool {
   key.is_empty() or key.bytes.any(byte => byte < ' ' or byte is '.' | '[' | ']' | '"')
 }

@@ -1,0 +1,60 @@
+// The values that the simulator uses for parameters that a run leaves out.
+import json { Tree }
+import ./places { Place }
+import ./values { mistake }
+
+// No default's place is inside another's.
+pub type Defaults { pub readonly by_place: Map<Place, Tree> }
+
+pub fn Defaults.empty() -> Defaults { Defaults { by_place: Map() } }
+
+// Reads an object of paths and their values. `section` is where it's written.
+pub fn read(written: Tree, section: Place) -> Defaults {
+  :object(fields) = written else fail mistake(section, "must be an object of paths and values")
+  var by_place = Map<Place, Tree>()
+  for index, name in fields.names {
+    place = read_place(name, section)
+    check_value(fields.values[index], place, section)
+    by_place[place] = fields.values[index]
+  }
+
+  check_apart(by_place.keys(), section)
+  Defaults { by_place }
+}
+
+fn read_place(name: Str, section: Place) -> Place {
+  place = places.parse(name) else {
+    examples = `gas.fraction, galaxies[1].gas or rates["H.alpha"]`
+    fail mistake(section, "{json.quote(name)} isn't a parameter's path, such as {examples}")
+  }
+
+  if place.is_item() {
+    fail mistake(section, "{name} ends in a list item, so give the whole list a default")
+  }
+
+  place
+}
+
+fn check_value(value: Tree, place: Place, section: Place) {
+  if values.mark_inside(value) is some(mark) {
+    fail mistake(section, "{place.name} has the mark {json.quote(mark)}, but needs just one value")
+  }
+
+  if value is :object(_) {
+    fail mistake(section, "{place.name} can't be an object, so use its parameters' paths")
+  }
+}
+
+fn check_apart(all: [Place], section: Place) {
+  for inner in all {
+    if all.first_where(outer => inner.is_inside(outer)) is some(outer) {
+      fail mistake(section, "{inner.name} is inside {outer.name}, which has a default too")
+    }
+  }
+}
+
+// Writes the defaults in the form that `read` takes.
+pub fn Defaults.json(self) -> Text {
+  members = @by_place.map((place, value) => "{json.quote(place.name)}:{value.json()}")
+  "\{{members.join(",")}}"
+}
