@@ -1,5 +1,6 @@
 // The values that the simulator uses for parameters that a run leaves out.
 import json { Tree }
+import ./identities { Identity }
 import ./places { Place }
 import ./values { mistake }
 
@@ -57,4 +58,16 @@ fn check_apart(all: [Place], section: Place) {
 pub fn Defaults.json(self) -> Text {
   members = @by_place.map((place, value) => "{json.quote(place.name)}:{value.json()}")
   "\{{members.join(",")}}"
+}
+
+// Returns all that the run counts as having. That's for comparing and showing it, and never saved.
+pub fn Defaults.fill_in(self, take run: Tree) -> Tree {
+  for place, value in @by_place { place.fill(edit run, value) }
+  run
+}
+
+// Two runs are one if they have the same identity under the study's defaults.
+pub fn Defaults.identity(self, run: Tree) -> Identity {
+  if @by_place.is_empty() { return identities.identity(run) }  // This saves a copy.
+  identities.identity(@fill_in(run))
 }

@@ -1,4 +1,6 @@
+import random
 import ./helpers { declaring }
+import ./sketches
 
 fn refusal(source: Str) -> Text? {
   _ = declaring(source) catch e { return e.message.trim_prefix("$defaults: ") }
@@ -36,4 +38,56 @@ test "a value that's an object or has a mark is refused" {
     == "gas can't be an object, so use its parameters' paths"
   expect refusal(each(`{"gas": {"$vary": [0]}}`, `{"gas": [1, {"a": {"$vary": [0]}}]}`))
     == `gas has the mark "$vary", but needs just one value`
+}
+
+fn are_one_run(defaults: Str, first: Str, second: Str) -> Bool {
+  declared = declaring(defaults)
+  declared.identity(values.parse(first)) == declared.identity(values.parse(second))
+}
+
+test "a run that lacks a parameter, or the objects on its way, counts as having its default" {
+  gas = `{"gas.fraction": 0, "gas.model": "cold"}`
+  expect are_one_run(gas, `{}`, each(`{"gas": {}}`, `{"gas": {"fraction": 0.0, "model": "cold"}}`))
+  expect are_one_run(gas, `{"gas": {"fraction": 1}}`, `{"gas": {"fraction": 1, "model": "cold"}}`)
+  expect are_one_run(`{"g[1].gas.mass": 0}`, `{"g": [1, {}]}`, `{"g": [1, {"gas": {"mass": 0}}]}`)
+}
+
+test "a run that sets anything else is another run" {
+  fraction = each("0.2", `"0"`, "null", "[0]", `{}`)
+  expect not are_one_run(`{"gas.fraction": 0}`, `{}`, `{"gas": {"fraction": ` + fraction + `}}`)
+  expect not are_one_run(`{"gas.fraction": 0}`, `{}`, each(`{"halo": {}}`, `{"gas": {"mass": 0}}`))
+}
+
+test "a list is compared whole" {
+  expect are_one_run(`{"at": [0, 1]}`, `{}`, `{"at": [0.0, 1]}`)
+  expect not are_one_run(`{"at": [0, 1]}`, `{}`, each(`{"at": [0]}`, `{"at": []}`))
+}
+
+test "a default that doesn't apply adds nothing" {
+  (defaults, run) = each(
+    (`{"gas.fraction": 0}`, `{"gas":null}`),
+    (`{"gas.fraction": 0}`, `{"gas":[]}`),
+    (`{"gas.0.mass": 0}`, `{"gas":[{}]}`),
+    (`{"gas[0].mass": 0}`, `{"gas":{"0":{}}}`),
+    (`{"gas[1].mass": 0}`, `{"gas":[{}]}`),
+    (`{"gas.clouds[0].mass": 0}`, `{}`),
+  )
+  expect declaring(defaults).fill_in(values.parse(run)).json() == run
+}
+
+test "drawn runs count as having just what the model says" (seed: u64) {
+  var rng = random.new(seed)
+  whole = sketches.combinations(sketches.draw(edit rng, most_runs: 12))
+  drawn = sketches.draw_defaults(edit rng, whole)
+  declared = declaring(sketches.write_defaults(drawn, edit rng))
+  runs = whole + whole.map(run => sketches.draw_omissions(run, edit rng))
+  parsed = runs.map(run => values.parse(sketches.source_of(run, edit rng)))
+  counted = runs.map(run => sketches.counts_as(run, drawn))
+  found = parsed.map(run => declared.identity(run))
+  for index, run in parsed {
+    expect sketches.counts_as(sketches.run_in(declared.fill_in(run).json()), []) == counted[index]
+    for other in 0..index {
+      expect (found[index] == found[other]) == (counted[index] == counted[other])
+    }
+  }
 }

@@ -100,3 +100,32 @@ fn follow(steps: [Step], value: Tree) -> Tree? {
     }
   }
 }
+
+// Puts the value at this place if the settings have none there, and makes any missing objects on
+// the way. It changes nothing if the way needs a missing list item, or meets another kind of value.
+pub fn Place.fill(self, edit settings: Tree, value: Tree) {
+  fill_along(@steps, edit settings, value)
+}
+
+fn fill_along(steps: [Step], edit parent: Tree, value: Tree) {
+  [step, ..] = steps else return
+  match step {
+    :member(key) => if parent.get(key) is not none {
+      _ = parent.edit_at([key], inner => fill_along(steps[1..], edit inner, value))
+    } else if wrap(steps[1..], value) is some(wrapped) {
+      _ = parent.put(key, wrapped)
+    }
+    :item(index) => if edit parent is :list(items) and 0 <= index < items.size {
+      fill_along(steps[1..], edit items[index], value)
+    }
+  }
+}
+
+// Returns the value inside a new object for each step, or none if a step is a list item.
+fn wrap(steps: [Step], value: Tree) -> Tree? {
+  [step, ..] = steps else return copy value
+  :member(key) = step else return none
+  var object = json.from_members([])
+  _ = object.put(key, try wrap(steps[1..], value))
+  object
+}

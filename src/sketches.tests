@@ -473,3 +473,82 @@ fn write_check(check: Check, edit rng: Rng) -> Text {
 
   write_object(marks, edit rng)
 }
+
+// `way` has the name of each value that the parameter is inside, from the outermost, and then its
+// own.
+pub data Default { name: Text, way: List<Text>, value: Sketch }
+
+// Draws up to four defaults on the parameters that these runs have, with one of their values.
+pub fn draw_defaults(edit rng: Rng, runs: [Sketch]) -> List<Default> {
+  var candidates = List<Default>(), drawn = List<Default>()
+  for run in runs {
+    parameters = parameters_of(run)
+    for name, value in parameters {
+      if value is :object(_) or is_item(name) { continue }
+      outer =
+        parameters.keys().filter(other => [".", "["].any(next => name.starts_with(other + next)))
+      _ = candidates.push_unique(Default { name, way: outer.sorted() + [name], value })
+    }
+  }
+
+  for default in rng.sample(candidates, rng.between(1, 4)) {
+    if not drawn.any(other => other.way.has(default.name) or default.way.has(other.name)) {
+      drawn.push(default)
+    }
+  }
+
+  drawn.sorted_by(default => default.name[..])
+}
+
+fn is_item(name: Str) -> Bool { name.ends_with("]") and not name.ends_with(`"]`) }
+
+// Leaves out some of the parameters, at any depth.
+pub fn draw_omissions(sketch: Sketch, edit rng: Rng) -> Sketch {
+  match sketch {
+    :atom(_) => sketch
+    :list(items) => :list(items.map(item => draw_omissions(item, edit rng)))
+    :vary(values, link) => :vary(values.map(value => draw_omissions(value, edit rng)), link)
+    :object(entries) => :object(entries.filter(_ => rng.chance(0.8)).map(entry => match entry {
+      :parameter(key, value) => Entry.parameter(key, draw_omissions(value, edit rng))
+      :choice(_, _) => entry
+    }))
+  }
+}
+
+pub fn write_defaults(defaults: [Default], edit rng: Rng) -> Text {
+  write_object(
+    defaults.map(default => "{json.quote(default.name)}: {write(default.value, edit rng)}"),
+    edit rng,
+  )
+}
+
+// What a run counts as having, by name. A list or an object is emptied, as its parts have names
+// too.
+pub fn counts_as(run: Sketch, defaults: [Default]) -> Map<Text, Sketch> {
+  written = parameters_of(run)
+  var counted = written
+  for default in defaults {
+    if written.has(default.name) or not applies(default, written) { continue }
+    for name in default.way { counted[name] = written.get(name) else :object([]) }
+    counted[default.name] = default.value
+    for name, part in parameters_of(default.value, default.name) { counted[name] = part }
+  }
+
+  for _, edit value in counted {
+    if value is :list(_) { value = :list([]) } else if value is :object(_) { value = :object([]) }
+  }
+
+  counted
+}
+
+fn applies(default: Default, written: Map<Text, Sketch>) -> Bool {
+  for index, name in default.way {
+    if written.has(name) { continue }
+    if is_item(name) { return false }
+    if index > 0 and written.get(default.way[index - 1]) is some(:atom(_) | :list(_)) {
+      return false
+    }
+  }
+
+  true
+}
