@@ -60,6 +60,23 @@ pub fn Defaults.json(self) -> Text {
   "\{{members.join(",")}}"
 }
 
+// Returns these recorded defaults, as they're spelled, and the declared ones that are new.
+pub fn Defaults.extended_to(self, declared: Defaults) -> Defaults {
+  var extended = declared
+  for place, recorded in @by_place {
+    is_kept = declared.by_place.get(place) is some(value)
+      and identities.identity(value) == identities.identity(recorded)
+    if not is_kept {
+      reason = "is recorded in the folder as {recorded.json()}, and can't be dropped or changed"
+      fail values.Mistake { message: values.escape_hidden("{place.name} {reason}") }
+    }
+
+    extended.by_place[place] = recorded
+  }
+
+  extended
+}
+
 // Returns all that the run counts as having. That's for comparing and showing it, and never saved.
 pub fn Defaults.fill_in(self, take run: Tree) -> Tree {
   for place, value in @by_place { place.fill(edit run, value) }

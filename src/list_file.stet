@@ -1,10 +1,11 @@
 // Reads and writes the list of runs as JSON, with a line for each run.
 import json { Json }
-import ./identities
+import ./defaults { Defaults }
+import ./places { Place }
 import ./run_lists { Number, Run, RunList }
 import ./values { Mistake }
 
-data SavedList { runs: List<SavedRun> }
+data SavedList { defaults: json.RawJson?, runs: List<SavedRun> }
 SavedList is Json { is_saved = true }
 
 // The defaults suit a run that someone lists by hand.
@@ -13,7 +14,13 @@ SavedRun is Json { omits_defaults = true }
 
 pub fn encode(list: RunList) -> Text {
   lines = list.runs.map((_, run) => "\n  {encode_run(run)}")
-  "\{\"runs\": [{lines.join(",")}\n]}\n"
+  defaults_member: Text = if list.defaults.by_place.is_empty() {
+    ""
+  } else {
+    "\"defaults\": {list.defaults.json()}, "
+  }
+
+  "\{{defaults_member}\"runs\": [{lines.join(",")}\n]}\n"
 }
 
 fn encode_run(run: Run) -> Text {
@@ -34,7 +41,7 @@ pub fn decode(source: Str) -> RunList {
 
   var saved = json.decode_saved<SavedList>(source) catch e { fail values.json_mistake(e) }
   saved.runs.sort_by(run => run.number)
-  var list = RunList.new()
+  var list = RunList.new(read_defaults(saved.defaults))
   for index, run in saved.runs {
     invariant list.runs.size == index and every at in 0..index { is_restored(saved.runs[at], list) }
 
@@ -42,7 +49,7 @@ pub fn decode(source: Str) -> RunList {
       fail Mistake { message: "run {run.number}: {e.message}" }
     }
 
-    list.restore(identities.identity(settings), Run {
+    list.restore(list.defaults.identity(settings), Run {
       number: run.number,
       batch: run.batch,
       is_pending: run.pending,
@@ -55,11 +62,18 @@ pub fn decode(source: Str) -> RunList {
 
 spec fn is_restored(saved: SavedRun, list: RunList) -> Bool {
   settings = read_settings(saved) catch _ { return false }
-  list.runs.get(identities.identity(settings)) is some(run)
+  list.runs.get(list.defaults.identity(settings)) is some(run)
     and run.number == saved.number
     and run.batch == saved.batch
     and run.is_pending == saved.pending
     and run.json == settings.json()
+}
+
+fn read_defaults(saved: json.RawJson?) -> Defaults {
+  raw = saved else return Defaults.empty()
+  section = Place.top().member("defaults")
+  written = values.parse(raw.text()) catch e { fail values.mistake(section, e.message) }
+  defaults.read(written, section)
 }
 
 fn read_settings(run: SavedRun) -> json.Tree {

@@ -1,5 +1,5 @@
 import random
-import ./helpers { wanting }
+import ./helpers { declaring, wanting }
 import ./sketches
 
 test "a list reads back as it was written" (samples: List<json.Sample>, written: u8) {
@@ -81,4 +81,45 @@ test "settings can be listed as a run exactly when they expand to themselves" (s
       expect decode(source) fails Mistake { .. }
     }
   }
+}
+
+const with_gas = `{"defaults": {"gas": 0.0}, "runs": [{"number": 4, "settings": {"a": 1}}]}`
+
+test "new defaults are added to the recorded ones, which keep their spelling, as the runs do" {
+  list = decode(with_gas).with_defaults(declaring(`{"gas": -0, "a": 10e-1, "b.c": [1]}`))
+  expect encode(list) == `
+    {"defaults": {"a":10e-1,"b.c":[1],"gas":0.0}, "runs": [
+      {"number":4,"settings":{"a":1}}
+    ]}
+
+    `
+  expect decode(encode(list)) == list
+  expect list.runs.has(list.defaults.identity(values.parse(`{"gas": 0, "b": {}}`)))
+}
+
+test "a recorded default can't be dropped or changed" {
+  declared = declaring(each(`{}`, `{"a": 0}`, `{"gas": "0"}`, `{"gas": 1e-400}`, `{"gas.a": 0}`))
+  expect decode(with_gas).with_defaults(declared) fails Mistake {
+    message: "gas is recorded in the folder as 0.0, and can't be dropped or changed",
+  }
+}
+
+test "defaults can't make two listed runs equal, whether they're new or recorded by hand" {
+  runs = `"runs": [{"number": 10, "settings": {}}, {"number": 9, "settings": {"gas": 0}}]}`
+  twins = "runs 9 and 10 have equal settings once the defaults are counted"
+  expect (encode(decode(`{` + runs).with_defaults(declaring(`{"gas": 0}`))) catch e { e.message })
+    == twins
+  expect (encode(decode(`{"defaults": {"gas": 0}, ` + runs)) catch e { e.message }) == twins
+}
+
+test "malformed defaults in a list are refused" {
+  (written, message) = each(
+    ("null", "must be an object of paths and values"),
+    (`{"a": 0, "a": 0}`, "a: this key is written twice"),
+    (`{"a": 0, "a.b": 0}`, "a.b is inside a, which has a default too"),
+    (`{"a[0]": 0}`, "a[0] ends in a list item, so give the whole list a default"),
+    (`{"a": {}}`, "a can't be an object, so use its parameters' paths"),
+  )
+  source = `{"defaults": ` + written + `, "runs": []}`
+  expect (encode(decode(source)) catch e { e.message }) == "defaults: {message}"
 }

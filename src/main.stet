@@ -2,6 +2,7 @@
 import cli
 import io
 import system
+import ./defaults { Defaults }
 import ./folders
 import ./run_lists { Run, RunList, adds_just, keeps_runs }
 import ./settings as settings_file
@@ -45,6 +46,10 @@ fn make_plan(take list: RunList, study: Study) -> Plan {
     every run in result.new_runs {
       result.list.lists(run) and not (old list).has_written(run.number)
     }
+  }
+
+  list = list.with_defaults(Defaults.empty()) catch e {
+    fail BadSettings { message: "$defaults: {e.message}" }
   }
 
   list.add_new(study.runs)

@@ -1,5 +1,6 @@
 // The list of every run that has been given a number.
 import json { Tree }
+import ./defaults { Defaults }
 import ./identities { Identity }
 import ./values { Mistake }
 
@@ -19,6 +20,8 @@ pub fn Run.settings(self) -> Tree {
 }
 
 pub type RunList {
+  // Each run is under the identity that these defaults give it.
+  pub readonly defaults: Defaults,
   pub readonly runs: Map<Identity, Run>,
   pub readonly last_number: Number,
   pub readonly last_batch: Number,
@@ -31,7 +34,9 @@ pub type RunList {
     }
   }
 
-pub fn RunList.new() -> RunList { RunList { runs: Map(), last_number: 0, last_batch: 0 } }
+pub fn RunList.new(defaults: Defaults = Defaults.empty()) -> RunList {
+  RunList { defaults, runs: Map(), last_number: 0, last_batch: 0 }
+}
 
 pub spec fn RunList.lists(self, run: Run) -> Bool {
   any _, listed in @runs { listed == run }
@@ -74,12 +79,23 @@ pub fn RunList.restore(edit self, identity: Identity, take run: Run) {
   }
 
   if @runs.get(identity) is some(twin) {
-    fail Mistake { message: "runs {twin.number} and {run.number} have equal settings" }
+    cause = if @defaults.by_place.is_empty() { "" } else { " once the defaults are counted" }
+    fail Mistake { message: "runs {twin.number} and {run.number} have equal settings{cause}" }
   }
 
   @last_number = run.number
   @last_batch = max(@last_batch, run.batch)
   @runs[identity] = run
+}
+
+// Returns the same runs under the declared defaults, which may only add to the recorded ones.
+pub fn RunList.with_defaults(take self, declared: Defaults) -> RunList {
+  extended = @defaults.extended_to(declared)
+  if extended.by_place.size == @defaults.by_place.size { return self }
+
+  var list = RunList.new(extended)
+  for _, run in @runs { list.restore(extended.identity(run.settings()), run) }
+  list
 }
 
 // Gives the next numbers, in order, to the wanted runs that aren't listed yet.

@@ -24,7 +24,7 @@ type Column {
 pub fn Table.new(list: RunList, wanted: Map<Identity, Text>) -> Table {
   var rows = List<Row>(), columns = Map<Text, Column>()
   for identity, run in list.runs {
-    for_each_leaf(run.settings(), Place.top(), (place, value) => {
+    for_each_leaf(list.defaults.fill_in(run.settings()), Place.top(), (place, value) => {
       edit column = columns.get_or_insert_by(place.name, () => Column {
         name: place.name,
         cells: List.filled(list.runs.size, none),

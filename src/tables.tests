@@ -1,4 +1,4 @@
-import ./helpers { wanting }
+import ./helpers { declaring, wanting }
 
 fn csv_of(sources: [Text]) -> Text {
   var list = RunList.new()
@@ -166,4 +166,18 @@ test "each cell holds its own run's value, and each row its run's number" (drawn
   expect csv.rows(differences.csv(), ',') == rows
   expect differences.excerpt(list.due(wanted))
     == if shown.size == 1 { "" } else { unicode.format_table(shown, []) }
+}
+
+test "a run shows the defaults that it counts as having, and only what differs gets a column" {
+  wanted = wanting([
+    `{"a": 1}`,
+    `{"a": 2, "gas": {}, "steps": 1e1}`,
+    `{"a": 3, "gas": {"share": 0}, "at": [0, 2]}`,
+    `{"a": 4, "gas": null}`,
+  ])
+  var list = RunList.new()
+  list.add_new(wanted)
+  list = list.with_defaults(declaring(`{"at": [0, 1], "gas.share": 0.0, "steps": 10}`))
+  expect csv.rows(Table(list, Map()).csv(), ',').map(row => row[4..].join(","))
+    == ["a,at[1],gas,gas.share", "1,1,,0.0", "2,1,,0.0", "3,2,,0.0", "4,1,null,"]
 }
