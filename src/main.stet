@@ -2,7 +2,6 @@
 import cli
 import io
 import system
-import ./defaults { Defaults }
 import ./folders
 import ./run_lists { Run, RunList, adds_just, keeps_runs }
 import ./settings as settings_file
@@ -12,7 +11,7 @@ import ./values { Mistake }
 
 // Expands a settings file into simulation runs, and writes a file in the folder for each new one.
 data Options {
-  settings: cli.File,  // JSON, with $vary, $link, $choose and $exclude marks
+  settings: cli.File,  // JSON, with $vary, $link, $choose, $exclude and $defaults marks
   folder: cli.File,    // holds the run files, their list (runs.json) and their table (runs.csv)
   dry_run: Bool,       // show the new runs, and write nothing
 }
@@ -48,7 +47,7 @@ fn make_plan(take list: RunList, study: Study) -> Plan {
     }
   }
 
-  list = list.with_defaults(Defaults.empty()) catch e {
+  list = list.with_defaults(study.defaults) catch e {
     fail BadSettings { message: "$defaults: {e.message}" }
   }
 

@@ -1,5 +1,6 @@
 // Reads a settings file. README.md describes the format.
 import json { Tree }
+import ./defaults { Defaults }
 import ./exclusions { Rule }
 import ./marks {
   has_only_keys, stand_for, stands_for, stands_for_alternatives, stands_for_member,
@@ -12,7 +13,11 @@ import ./templates {
 }
 import ./values { mistake }
 
-pub type Settings { pub readonly template: Template, pub readonly rules: List<Rule> }
+pub type Settings {
+  pub readonly template: Template,
+  pub readonly rules: List<Rule>,
+  pub readonly defaults: Defaults,
+}
   claim are_well_linked(linked_lists(@template))
   claim has_no_clash(@template)
 
@@ -25,12 +30,14 @@ spec fn are_well_linked(lists: [LinkedList]) -> Bool {
 }
 
 pub fn parse(source: Str) -> Settings {
-  // The template stands for all that's written, apart from the rules.
+  // The template stands for all that's written, apart from the rules and the defaults.
   claim if succeeds {
     result.template is :object(members) and any values.parse(parsed) returned written {
       parsed == source and any rest: Tree {
         stands_for_members(rest, members) and every key: Text {
-          key == "$exclude" or rest.member_named(key) == written.member_named(key)
+          key == "$exclude"
+            or key == "$defaults"
+            or rest.member_named(key) == written.member_named(key)
         }
       }
     }
@@ -38,11 +45,16 @@ pub fn parse(source: Str) -> Settings {
 
   var top = values.parse(source), links = List<LinkUse>()
   written_rules = top.remove("$exclude") else :list([])
+  written_defaults = top.remove("$defaults") else json.from_members([])
   template = Template.object(read_members(top, Place.top(), edit links))
   check_links(links)
   place = Place.top().member("$exclude")
   rules = exclusions.read_rules(written_rules, place, template.possible_places())
-  Settings { template, rules }
+  Settings {
+    template,
+    rules,
+    defaults: defaults.read(written_defaults, Place.top().member("$defaults")),
+  }
 }
 
 // A list of values that has a link.
@@ -168,10 +180,10 @@ fn read_members(object: Tree, place: Place, edit links: List<LinkUse>) -> List<M
 }
 
 table advice_on_stray_mark(key: Str) -> Str {
-  "$vary" or "$choose" => "this mark has to be the value of a key"
-  "$link"              => "this mark has to be beside $vary"
-  "$exclude"           => "this mark has to be at the top of the file"
-  else                 => "unknown mark: expected $vary, $link or $choose"
+  "$vary" or "$choose"      => "this mark has to be the value of a key"
+  "$link"                   => "this mark has to be beside $vary"
+  "$exclude" or "$defaults" => "this mark has to be at the top of the file"
+  else                      => "unknown mark: expected $vary, $link or $choose"
 }
 
 fn read_choice(key: Str, options: Tree, place: Place, edit links: List<LinkUse>) -> Choice {

@@ -158,3 +158,12 @@ test "marks that nest in any way give the model's runs, once each and in order" 
   source = sketches.source_of(sketch, edit rng)
   expect runs(source).map(run => sketches.run_in(run)) == sketches.combinations(sketch)
 }
+
+test "the defaults have to be an object, at the top" {
+  expect runs(`{"$defaults": {}, "a": 1}`) == [`{"a":1}`]
+  expect refusal(`{"$defaults": null}`) == "$defaults: must be an object of paths and values"
+  expect refusal(`{"a": {"$defaults": {}}}`)
+    == "a.$defaults: this mark has to be at the top of the file"
+  expect refusal(`{"a": {"$choose": {"b": {"$defaults": {}}}}}`)
+    == "a.$choose.b.$defaults: this mark has to be at the top of the file"
+}

@@ -1,6 +1,7 @@
 // Collects the distinct runs that a settings file asks for.
 import json { Tree }
 import ./combinations { Combination, is_combination }
+import ./defaults { Defaults }
 import ./exclusions { ListedValue, Rule }
 import ./expansion { Combinations }
 import ./identities { Identity }
@@ -9,6 +10,8 @@ import ./settings { Settings }
 import ./warnings { UnseenValues, Warning }
 
 pub type Study {
+  // Each run is under the identity that these defaults give it.
+  pub readonly defaults: Defaults,
   // Each run's JSON, as the first of its combinations spelled it, in the order of expansion.
   pub readonly runs: Map<Identity, Text> = Map(),
   pub readonly excluded_count: Int = 0,
@@ -24,7 +27,7 @@ pub fn expand(settings: Settings) -> Study {
     any found: Combination {
       is_combination(settings.template, found)
         and not is_excluded(found.run, settings.rules)
-        and identity == identities.identity(found.run)
+        and identity == settings.defaults.identity(found.run)
         and spelled == found.run.json()
     }
   }
@@ -36,7 +39,7 @@ pub fn expand(settings: Settings) -> Study {
         is_combination(settings.template, found)
           and found.picks == wanted.picks
           and (is_excluded(found.run, settings.rules)
-            or result.runs.has(identities.identity(found.run)))
+            or result.runs.has(settings.defaults.identity(found.run)))
       }
     }
   }
@@ -69,20 +72,22 @@ pub fn expand(settings: Settings) -> Study {
     }
   }
 
-  var study = Study { idle_rules: settings.rules }, all = Combinations(settings.template)
+  var study = Study { defaults: settings.defaults, idle_rules: settings.rules }
+  var all = Combinations(settings.template)
   var unseen = UnseenValues(settings.rules)
   while all.next() is some(combination) {
     // The study has just the runs given so far that no rule matches.
     invariant every identity, spelled in study.runs {
       any found in all.given {
         not is_excluded(found.run, settings.rules)
-          and identity == identities.identity(found.run)
+          and identity == settings.defaults.identity(found.run)
           and spelled == found.run.json()
       }
     }
 
     invariant every found in all.given {
-      is_excluded(found.run, settings.rules) or study.runs.has(identities.identity(found.run))
+      is_excluded(found.run, settings.rules)
+        or study.runs.has(settings.defaults.identity(found.run))
     }
 
     invariant every value: ListedValue {
@@ -113,7 +118,7 @@ fn Study.offer(edit self, combination: Tree, rules: [Rule]) {
   claim every other: Identity {
     @runs.has(other)
       == ((old @runs).has(other)
-        or (other == identities.identity(combination)
+        or (other == @defaults.identity(combination)
           and not rules.any(rule => rule.matches(combination))))
   }
 
@@ -127,6 +132,6 @@ fn Study.offer(edit self, combination: Tree, rules: [Rule]) {
     return
   }
 
-  identity = identities.identity(combination)
+  identity = @defaults.identity(combination)
   if @runs.has(identity) { @duplicate_count += 1 } else { @runs[identity] = combination.json() }
 }
