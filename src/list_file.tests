@@ -86,7 +86,7 @@ test "settings can be listed as a run exactly when they expand to themselves" (s
 const with_gas = `{"defaults": {"gas": 0.0}, "runs": [{"number": 4, "settings": {"a": 1}}]}`
 
 test "new defaults are added to the recorded ones, which keep their spelling, as the runs do" {
-  list = decode(with_gas).with_defaults(declaring(`{"gas": -0, "a": 10e-1, "b.c": [1]}`))
+  list = decode(with_gas).with_defaults(declaring(`{"gas": -0, "a": 10e-1, "b.c": [1]}`), [])
   expect encode(list) == `
     {"defaults": {"a":10e-1,"b.c":[1],"gas":0.0}, "runs": [
       {"number":4,"settings":{"a":1}}
@@ -99,7 +99,7 @@ test "new defaults are added to the recorded ones, which keep their spelling, as
 
 test "a recorded default can't be dropped or changed" {
   declared = declaring(each(`{}`, `{"a": 0}`, `{"gas": "0"}`, `{"gas": 1e-400}`, `{"gas.a": 0}`))
-  expect decode(with_gas).with_defaults(declared) fails Mistake {
+  expect decode(with_gas).with_defaults(declared, []) fails Mistake {
     message: "gas is recorded in the folder as 0.0, and can't be dropped or changed",
   }
 }
@@ -107,8 +107,10 @@ test "a recorded default can't be dropped or changed" {
 test "defaults can't make two listed runs equal, whether they're new or recorded by hand" {
   runs = `"runs": [{"number": 10, "settings": {}}, {"number": 9, "settings": {"gas": 0}}]}`
   twins = "runs 9 and 10 have equal settings once the defaults are counted"
-  expect (encode(decode(`{` + runs).with_defaults(declaring(`{"gas": 0}`))) catch e { e.message })
-    == twins
+  expect (encode(decode(`{` + runs).with_defaults(declaring(`{"gas": 0}`), [])) catch e {
+    e.message
+  }) == twins
+
   expect (encode(decode(`{"defaults": {"gas": 0}, ` + runs)) catch e { e.message }) == twins
 }
 

@@ -38,6 +38,12 @@ fn read_study(file: cli.File) -> Study {
   studies.expand(settings)
 }
 
+fn apply_defaults(take list: RunList, study: Study) -> RunList {
+  list.with_defaults(study.defaults, study.never_set) catch e {
+    fail BadSettings { message: "$defaults: {e.message}" }
+  }
+}
+
 fn make_plan(take list: RunList, study: Study) -> Plan {
   claim if succeeds { keeps_runs(old list, result.list) }
   claim if succeeds { adds_just(old list, result.list, study.runs) }
@@ -47,10 +53,7 @@ fn make_plan(take list: RunList, study: Study) -> Plan {
     }
   }
 
-  list = list.with_defaults(study.defaults) catch e {
-    fail BadSettings { message: "$defaults: {e.message}" }
-  }
-
+  list = apply_defaults(list, study)
   list.add_new(study.runs)
   Plan { new_runs: list.due(study.runs), differences: Table(list, study.runs), list }
 }
@@ -134,6 +137,11 @@ fn update_folder(path: Path, study: Study) -> Plan {
     folders.save_table,
     folders.write_runs,
   ]
+
+  // A misspelled default is refused before a missing folder is created.
+  if not study.never_set.is_empty() and not io.exists(path) {
+    _ = apply_defaults(RunList.new(), study)
+  }
 
   folder = io.Folder.open_or_create(path)
   _lock = folder.lock()

@@ -666,3 +666,34 @@ test "malformed defaults are blamed on the file that has them" {
     expect_refusal("out/runs.json: defaults: {advice}")
   })
 }
+
+fn misspelled(name: Str) -> Text {
+  "in: $defaults: no run has a parameter {name}, so it's probably misspelled"
+}
+
+test "a new default on a parameter that nothing has is refused" {
+  with_tool(() => {
+    if each(true, false) { write_list([`{"angle": 0}`]) }
+    write_with_defaults(`"gas.fration": 0`, `"angle": 0, "gas": {"fraction": {"$vary": [0, 0.2]}}`)
+    expect_refusal(misspelled("gas.fration"))
+  })
+}
+
+test "a parameter that a link keeps out of every combination can't get a default" {
+  with_tool(() => {
+    inner = `{"$vary": [1, {"b": 1}], "$link": "x"}`
+    write_with_defaults(`"a.b": 0`, `"a": {"$vary": [` + inner + `, 2], "$link": "x"}`)
+    expect_refusal(misspelled("a.b"))
+  })
+}
+
+test "a default is accepted if an excluded combination or a listed run has it, or it's recorded" {
+  with_tool(() => {
+    write_with_defaults(`"flare": 0`, `"$exclude": [{"model": "thick"}], ` + flares)
+    sweep("in out")
+    write_with_defaults(`"flare": 0`, `"model": "thin", "steps": 1`)
+    sweep("in out")
+    write_with_defaults(`"flare": 0, "steps": 5`, `"model": "thin"`)
+    expect_sweep("", "1 run: 0 new, 1 earlier")
+  })
+}

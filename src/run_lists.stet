@@ -2,6 +2,7 @@
 import json { Tree }
 import ./defaults { Defaults }
 import ./identities { Identity }
+import ./places { Place }
 import ./values { Mistake }
 
 pub type Number = Int where it >= 0
@@ -89,13 +90,29 @@ pub fn RunList.restore(edit self, identity: Identity, take run: Run) {
 }
 
 // Returns the same runs under the declared defaults, which may only add to the recorded ones.
-pub fn RunList.with_defaults(take self, declared: Defaults) -> RunList {
+// `never_set` has those of their parameters that no combination of the study sets.
+pub fn RunList.with_defaults(take self, declared: Defaults, never_set: [Place]) -> RunList {
   extended = @defaults.extended_to(declared)
   if extended.by_place.size == @defaults.by_place.size { return self }
+  @check_some_run_sets(never_set.filter(place => not @defaults.by_place.has(place)))
 
   var list = RunList.new(extended)
   for _, run in @runs { list.restore(extended.identity(run.settings()), run) }
   list
+}
+
+// A misspelled default would be recorded for good, and the runs that it was meant for repeated.
+fn RunList.check_some_run_sets(self, take parameters: List<Place>) {
+  for _, run in @runs {
+    if parameters.is_empty() { return }
+    settings = run.settings()
+    parameters.retain(place => place.value_in(settings) is none)
+  }
+
+  if parameters.first() is some(unknown) {
+    name = values.escape_hidden(unknown.name)
+    fail Mistake { message: "no run has a parameter {name}, so it's probably misspelled" }
+  }
 }
 
 // Gives the next numbers, in order, to the wanted runs that aren't listed yet.

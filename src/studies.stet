@@ -14,6 +14,8 @@ pub type Study {
   pub readonly defaults: Defaults,
   // Each run's JSON, as the first of its combinations spelled it, in the order of expansion.
   pub readonly runs: Map<Identity, Text> = Map(),
+  // The parameters that have a default, and that no combination sets, excluded or not.
+  pub readonly never_set: List<Place>,
   pub readonly excluded_count: Int = 0,
   pub readonly duplicate_count: Int = 0,
   // The rules that have matched nothing, which is often a slip.
@@ -72,7 +74,12 @@ pub fn expand(settings: Settings) -> Study {
     }
   }
 
-  var study = Study { defaults: settings.defaults, idle_rules: settings.rules }
+  var study = Study {
+    defaults: settings.defaults,
+    never_set: settings.defaults.by_place.keys(),
+    idle_rules: settings.rules,
+  }
+
   var all = Combinations(settings.template)
   var unseen = UnseenValues(settings.rules)
   while all.next() is some(combination) {
@@ -126,6 +133,7 @@ fn Study.offer(edit self, combination: Tree, rules: [Rule]) {
     spelled == ((old @runs).get(identity) else combination.json())
   }
 
+  @never_set.retain(place => place.value_in(combination) is none)
   if rules.any(rule => rule.matches(combination)) {
     @excluded_count += 1
     @idle_rules.retain(rule => not rule.matches(combination))

@@ -35,6 +35,13 @@ code=0
 "$PROGRAM" study.json runs || code=$?
 test "$code" -eq 1
 
+# A misspelled default leaves no folder behind.
+echo '{"$defaults": {"mas": 1}, "mass": 2}' > study.json
+code=0
+"$PROGRAM" study.json misspelled/runs || code=$?
+test "$code" -eq 1
+test ! -e misspelled
+
 # A list that's a link is neither followed nor taken for a missing one.
 mkdir linked
 ln -s ../runs/runs.json linked/runs.json
