@@ -80,7 +80,7 @@ test "drawn runs count as having just what the model says" (seed: u64) {
   whole = sketches.combinations(sketches.draw(edit rng, most_runs: 12))
   drawn = sketches.draw_defaults(edit rng, whole)
   declared = declaring(sketches.write_defaults(drawn, edit rng))
-  runs = whole + whole.map(run => sketches.draw_omissions(run, edit rng))
+  runs = whole + whole.map(run => sketches.draw_omissions(run, drawn, edit rng))
   parsed = runs.map(run => values.parse(sketches.source_of(run, edit rng)))
   counted = runs.map(run => sketches.counts_as(run, drawn))
   found = parsed.map(run => declared.identity(run))

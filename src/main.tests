@@ -6,7 +6,7 @@ import server/scenarios {
   CommandResult, check_concurrent, power_loss, read_file, remove_file, run_command, start_command,
   write_file,
 }
-import ./sketches { Sketch }
+import ./sketches { Default, Sketch, counts_as }
 
 with scenarios
 
@@ -695,5 +695,124 @@ test "a default is accepted if an excluded combination or a listed run has it, o
     sweep("in out")
     write_with_defaults(`"flare": 0, "steps": 5`, `"model": "thin"`)
     expect_sweep("", "1 run: 0 new, 1 earlier")
+  })
+}
+
+test "a study keeps its numbers as parameters come and go, and defaults are added" (seed: u64) {
+  set_time_limit(120s)
+  var rng = random.new(seed)
+  whole = sketches.draw(edit rng, most_runs: 12)
+  all_defaults = sketches.draw_defaults(edit rng, sketches.combinations(whole))
+  with_tool(() => {
+    var numbered = List<Sketch>(), recorded = List<Default>()
+    for _ in 0..6 {
+      resized = if rng.chance(0.3) { sketches.draw_version(whole, edit rng) } else { whole }
+      version = sketches.draw_omissions(resized, all_defaults, edit rng)
+      combinations = sketches.combinations(version)
+      var rules = sketches.draw_rules(edit rng, combinations)
+      rules.truncate(rng.below(2))
+      declared = all_defaults.filter(one => rng.chance(if recorded.has(one) { 0.95 } else { 0.5 }))
+      write_file("in", sketches.source_of(version, edit rng, rules, declared))
+
+      before = folder_contents()
+      outcome = run_command("in out")
+      if modeled_refusal(declared, recorded, combinations, numbered) is some(reason) {
+        expect outcome.exit_code == 1 and outcome.stdout == "" and outcome.stderr.contains(reason)
+        expect folder_contents() == before
+        continue
+      }
+
+      recorded = declared
+      earlier_count = numbered.size
+      var wanted = List<Sketch>()
+      for run in sketches.runs_of(version, rules) {
+        twin = numbered.first_where(other => counts_as(other, declared) == counts_as(run, declared))
+        _ = wanted.push_unique(twin else run)
+        _ = numbered.push_unique(twin else run)
+      }
+
+      new_count = numbered.size - earlier_count
+      expect outcome.exit_code == 0
+      expect outcome.stderr.contains(": {new_count} new, {wanted.size - new_count} earlier")
+      warnings = outcome.stderr.lines().filter_map(line => line.strip_prefix("sweep: warning: "))
+      expect warnings.map(warning => sketches.respell_warning(warning))
+        == sketches.warnings_of(version, rules)
+      expect_folder_has(numbered, wanted)
+      expect_recorded(recorded)
+      for index, run in numbered { expect sketches.run_in(run_file(index + 1) else "") == run }
+      expect run_file(numbered.size + 1) is none
+    }
+  })
+}
+
+// Returns some words of the message that these defaults should be refused with.
+fn modeled_refusal(
+  declared: [Default],
+  recorded: [Default],
+  combinations: [Sketch],
+  numbered: [Sketch],
+) -> Text? {
+  if recorded.first_where(one => not declared.has(one)) is some(dropped) {
+    return "{dropped.name} is recorded"
+  }
+
+  written = (combinations + numbered).map(run => counts_as(run, []))
+  for one in declared {
+    if not recorded.has(one) and not written.any(run => run.has(one.name)) {
+      return "no run has a parameter {one.name},"
+    }
+  }
+
+  counted = numbered.map(run => counts_as(run, declared))
+  for later, run in counted {
+    if counted[..later].find(run) is some(earlier) { return "runs {earlier + 1} and {later + 1} " }
+  }
+
+  none
+}
+
+fn expect_recorded(defaults: [Default]) {
+  listed = json.parse(read_file("out/runs.json") else "")
+  expect listed.at("defaults").has_value() == not defaults.is_empty()
+  if defaults.is_empty() { return }
+  expect listed.at("defaults").entries().count() == defaults.size
+  for one in defaults {
+    expect sketches.run_in(listed.at("defaults").at(one.name).json()) == one.value
+  }
+}
+
+const with_gas = `"steps": 1, "mass": {"$vary": [1, 2]}, "gas": {"$vary": [0, 1]}`
+
+test "two commands at once can't record different defaults, or lose one" {
+  with_tool(() => {
+    sweep("small out")
+    write_with_defaults(`"gas": 0`, with_gas)
+    write_file("rival", `{"$defaults": {"gas": 1}, ` + with_gas + `}`)
+    check_concurrent("in out", each("rival out", "grown out"))
+  })
+}
+
+test "whatever interrupts a command, its defaults are recorded with the numbers that need them" {
+  set_time_limit(120s)
+  with_tool(() => {
+    sweep("small out")
+    originals = [run_file(1), run_file(2)]
+    write_with_defaults(`"gas": 0`, with_gas)
+    _ = simulate(() => run_command("in out"))
+    listed = json.parse(read_file("out/runs.json") else "")
+    is_recorded = listed.at("defaults").has_value()
+    expect listed.at("runs").items().count() == if is_recorded { 4 } else { 2 }
+    expect is_recorded or run_file(3) is none
+    expect run_command("small out").exit_code == if is_recorded { 1 } else { 0 }
+
+    sweep("in out")
+    power_loss()
+    expect [run_file(1), run_file(2)] == originals and run_file(5) is none
+    for mass in 1..=2 {
+      expect json.equals(
+        run_file(2 + mass) else "",
+        "\{\"gas\": 1, \"mass\": {mass}, \"steps\": 1}",
+      )
+    }
   })
 }

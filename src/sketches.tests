@@ -224,11 +224,20 @@ fn is_in_step(positions: [(Int, Int)]) -> Bool {
 }
 
 // Writes a settings file, with its keys in any order and its values in any of their spellings.
-pub fn source_of(sketch: Sketch, edit rng: Rng, rules: [Rule] = []) -> Text {
+pub fn source_of(
+  sketch: Sketch,
+  edit rng: Rng,
+  rules: [Rule] = [],
+  defaults: [Default] = [],
+) -> Text {
   :object(entries) = sketch else panic("a study is an object")
   var members = entries.map(entry => write_entry(entry, edit rng))
   if not rules.is_empty() {
     members.push("\"$exclude\": [{rules.map(rule => write_rule(rule, edit rng)).join(", ")}]")
+  }
+
+  if not defaults.is_empty() {
+    members.push("\"$defaults\": {write_defaults(defaults, edit rng)}")
   }
 
   var source = write_object(members, edit rng)
@@ -502,17 +511,30 @@ pub fn draw_defaults(edit rng: Rng, runs: [Sketch]) -> List<Default> {
 
 fn is_item(name: Str) -> Bool { name.ends_with("]") and not name.ends_with(`"]`) }
 
-// Leaves out some of the parameters, at any depth.
-pub fn draw_omissions(sketch: Sketch, edit rng: Rng) -> Sketch {
+// Leaves out some of the parameters, at any depth, and most often those that have a default.
+pub fn draw_omissions(sketch: Sketch, defaults: [Default], edit rng: Rng) -> Sketch {
   match sketch {
     :atom(_) => sketch
-    :list(items) => :list(items.map(item => draw_omissions(item, edit rng)))
-    :vary(values, link) => :vary(values.map(value => draw_omissions(value, edit rng)), link)
-    :object(entries) => :object(entries.filter(_ => rng.chance(0.8)).map(entry => match entry {
-      :parameter(key, value) => Entry.parameter(key, draw_omissions(value, edit rng))
-      :choice(_, _) => entry
-    }))
+    :list(items) => :list(items.map(item => draw_omissions(item, defaults, edit rng)))
+    :vary(values, link) =>
+      :vary(values.map(value => draw_omissions(value, defaults, edit rng)), link)
+    :object(entries) => :object(entries_left(entries, defaults, edit rng))
   }
+}
+
+fn entries_left(entries: [Entry], defaults: [Default], edit rng: Rng) -> List<Entry> {
+  kept = entries.filter(entry => {
+    has_default = defaults.any(default => default.name.trim_suffix(`"]`).ends_with(entry.key()))
+    not rng.chance(if has_default { 0.4 } else { 0.05 })
+  })
+
+  kept.map(entry => match entry {
+    :parameter(key, value) => Entry.parameter(key, draw_omissions(value, defaults, edit rng))
+    :choice(key, branches) => :choice(key, branches.map(branch => Branch {
+      ..branch,
+      entries: entries_left(branch.entries, defaults, edit rng),
+    }))
+  })
 }
 
 pub fn write_defaults(defaults: [Default], edit rng: Rng) -> Text {
