@@ -11,6 +11,8 @@ pub fn Defaults.empty() -> Defaults { Defaults { by_place: Map() } }
 
 // Reads an object of paths and their values. `section` is where it's written.
 pub fn read(written: Tree, section: Place) -> Defaults {
+  claim if succeeds { result.stands_for(written) }
+
   :object(fields) = written else fail mistake(section, "must be an object of paths and values")
   var by_place = Map<Place, Tree>()
   for index, name in fields.names {
@@ -23,7 +25,22 @@ pub fn read(written: Tree, section: Place) -> Defaults {
   Defaults { by_place }
 }
 
+// These are just the defaults that are written, each at the place that its key names.
+pub spec fn Defaults.stands_for(self, written: Tree) -> Bool {
+  written is :object(fields)
+    and (every name in fields.names {
+      any place, _ in @by_place { place.name == name }
+    })
+    and every place, value in @by_place {
+      any index, name in fields.names {
+        place.name == name and identical(value, fields.values[index])
+      }
+    }
+}
+
 fn read_place(name: Str, section: Place) -> Place {
+  claim if succeeds { result.name == name }
+
   place = places.parse(name) else {
     examples = `gas.fraction, galaxies[1].gas or rates["H.alpha"]`
     fail mistake(section, "{json.quote(name)} isn't a parameter's path, such as {examples}")
@@ -60,8 +77,23 @@ pub fn Defaults.json(self) -> Text {
   "\{{members.join(",")}}"
 }
 
+// None of the earlier defaults is dropped, changed or even respelled.
+pub spec fn Defaults.keeps(self, earlier: Defaults) -> Bool {
+  every place, value in earlier.by_place { identical(@by_place.get(place), some(value)) }
+}
+
+// The two have defaults for the same places, with equal values.
+pub spec fn Defaults.agrees_with(self, other: Defaults) -> Bool {
+  (every place, _ in other.by_place { @by_place.has(place) }) and every place, value in @by_place {
+    other.by_place.get(place) is some(others)
+      and identities.identity(value) == identities.identity(others)
+  }
+}
+
 // Returns these recorded defaults, as they're spelled, and the declared ones that are new.
 pub fn Defaults.extended_to(self, declared: Defaults) -> Defaults {
+  claim if succeeds { result.keeps(self) and result.agrees_with(declared) }
+
   var extended = declared
   for place, recorded in @by_place {
     is_kept = declared.by_place.get(place) is some(value)

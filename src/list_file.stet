@@ -30,10 +30,13 @@ fn encode_run(run: Run) -> Text {
 
 // Identities aren't saved but worked out again, so the file can be reformatted or written by hand.
 pub fn decode(source: Str) -> RunList {
-  // The list has just the file's runs, each as it was saved, under the identity of its settings.
+  // The list has the file's defaults and just its runs, each as it was saved, under the identity
+  // of its settings.
   claim if succeeds {
     any json.decode_saved<SavedList>(text) returned file {
       text == source
+        and read_defaults(file.defaults) returns recorded
+        and identical(result.defaults, recorded)
         and result.runs.size == file.runs.size
         and every run in file.runs { is_restored(run, result) }
     }

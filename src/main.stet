@@ -3,7 +3,7 @@ import cli
 import io
 import system
 import ./folders
-import ./run_lists { Run, RunList, adds_just, keeps_runs }
+import ./run_lists { Run, RunList, adds_just, has_same_runs, keeps_runs }
 import ./settings as settings_file
 import ./studies { Study }
 import ./tables { Table }
@@ -53,7 +53,6 @@ fn make_plan(take list: RunList, study: Study) -> Plan {
     }
   }
 
-  list = apply_defaults(list, study)
   list.add_new(study.runs)
   Plan { new_runs: list.due(study.runs), differences: Table(list, study.runs), list }
 }
@@ -61,14 +60,14 @@ fn make_plan(take list: RunList, study: Study) -> Plan {
 fn plan_for_folder(folder: io.Folder, study: Study) -> Plan {
   list = folders.load_list(folder)
   folders.check_list_is_current(folder, list)
-  plan = make_plan(list, study)
+  plan = make_plan(apply_defaults(list, study), study)
   folders.check_names_are_free(folder, plan.new_runs)
   plan
 }
 
 fn preview_folder(path: Path, study: Study) -> Plan {
   folder = io.Folder.open_to_read(path) catch io.Error { reason: :missing, .. } {
-    return make_plan(RunList.new(), study)
+    return make_plan(apply_defaults(RunList.new(), study), study)
   }
 
   _lock = folder.lock(shared: true)
@@ -76,14 +75,37 @@ fn preview_folder(path: Path, study: Study) -> Plan {
 }
 
 fn update_folder(path: Path, study: Study) -> Plan {
+  // Before the study's runs are looked up, the list gets its defaults, which changes no run.
+  claim before folders.save_list(_, _) {
+    last folders.load_list returned loaded
+      and last RunList.with_defaults(given, declared, _) returned was
+      and identical(given, loaded)
+      and identical(declared, study.defaults)
+      and has_same_runs(loaded, was)
+  }
+
+  // Every list that's saved has the recorded defaults as they were, and all of the study's.
+  claim before folders.save_list(_, now) {
+    last folders.load_list returned loaded
+      and now.defaults.keeps(loaded.defaults)
+      and now.defaults.agrees_with(study.defaults)
+  }
+
   // Whenever the list is saved, it has every earlier run, with its number.
   claim before folders.save_list(_, now) {
-    last folders.load_list returned was and keeps_runs(was, now)
+    last folders.load_list returned loaded and every _, run in loaded.runs {
+      any _, kept in now.runs { kept.number == run.number and kept.json == run.json }
+    }
+  }
+
+  // Each is still found by the same values.
+  claim before folders.save_list(_, now) {
+    last RunList.with_defaults returned was and keeps_runs(was, now)
   }
 
   // It also has every run of the study, and no other new one.
   claim before folders.save_list(_, now) {
-    last folders.load_list returned was and adds_just(was, now, study.runs)
+    last RunList.with_defaults returned was and adds_just(was, now, study.runs)
   }
 
   // Nothing is saved until the list that was read has been checked against the folder.
@@ -110,7 +132,7 @@ fn update_folder(path: Path, study: Study) -> Plan {
 
   // A run is only marked as written once it has its file, or it would never be simulated.
   claim before folders.save_list(_, now) {
-    last folders.load_list returned was and every identity, run in now.runs {
+    last RunList.with_defaults returned was and every identity, run in now.runs {
       run.is_pending
         or (was.runs.get(identity) is some(earlier) and not earlier.is_pending)
         or any folders.write_runs(_, runs) returned _ { runs.has(Run { ..run, is_pending: true }) }

@@ -54,6 +54,13 @@ pub spec fn keeps_runs(before: RunList, after: RunList) -> Bool {
   }
 }
 
+// The two list just the same runs, though perhaps under other identities.
+pub spec fn has_same_runs(before: RunList, after: RunList) -> Bool {
+  (every _, run in before.runs { after.lists(run) })
+    and (every _, run in after.runs { before.lists(run) })
+    and after.last_number == before.last_number
+}
+
 // `after` has every wanted run, and its only new runs are wanted ones, with the next numbers.
 pub spec fn adds_just(before: RunList, after: RunList, wanted: Map<Identity, Text>) -> Bool {
   (every identity, _ in wanted { after.runs.has(identity) })
@@ -79,10 +86,7 @@ pub fn RunList.restore(edit self, identity: Identity, take run: Run) {
     fail Mistake { message: "run {run.number} is listed twice" }
   }
 
-  if @runs.get(identity) is some(twin) {
-    cause = if @defaults.by_place.is_empty() { "" } else { " once the defaults are counted" }
-    fail Mistake { message: "runs {twin.number} and {run.number} have equal settings{cause}" }
-  }
+  if @runs.get(identity) is some(twin) { fail equal_runs(twin, run, @defaults) }
 
   @last_number = run.number
   @last_batch = max(@last_batch, run.batch)
@@ -92,13 +96,34 @@ pub fn RunList.restore(edit self, identity: Identity, take run: Run) {
 // Returns the same runs under the declared defaults, which may only add to the recorded ones.
 // `never_set` has those of their parameters that no combination of the study sets.
 pub fn RunList.with_defaults(take self, declared: Defaults, never_set: [Place]) -> RunList {
+  claim if succeeds { has_same_runs(old self, result) }
+  claim if succeeds {
+    result.defaults.keeps(old @defaults) and result.defaults.agrees_with(declared)
+  }
+
+  // If there's a new default, each run is looked up afresh by what it now counts as having.
+  claim if succeeds {
+    identical(result, old self)
+      or every identity, run in result.runs { identity == result.defaults.identity(run.settings()) }
+  }
+
   extended = @defaults.extended_to(declared)
-  if extended.by_place.size == @defaults.by_place.size { return self }
+  if declared.by_place.all((place, _) => @defaults.by_place.has(place)) { return self }
   @check_some_run_sets(never_set.filter(place => not @defaults.by_place.has(place)))
 
-  var list = RunList.new(extended)
-  for _, run in @runs { list.restore(extended.identity(run.settings()), run) }
-  list
+  var runs = Map<Identity, Run>()
+  for _, run in @runs {
+    identity = extended.identity(run.settings())
+    if runs.get(identity) is some(twin) { fail equal_runs(twin, run, extended) }
+    runs[identity] = run
+  }
+
+  RunList { defaults: extended, runs, last_number: @last_number, last_batch: @last_batch }
+}
+
+fn equal_runs(first: Run, second: Run, defaults: Defaults) -> Mistake {
+  cause = if defaults.by_place.is_empty() { "" } else { " once the defaults are counted" }
+  Mistake { message: "runs {first.number} and {second.number} have equal settings{cause}" }
 }
 
 // A misspelled default would be recorded for good, and the runs that it was meant for repeated.

@@ -43,6 +43,15 @@ pub fn parse(source: Str) -> Settings {
     }
   }
 
+  claim if succeeds {
+    any values.parse(parsed) returned written {
+      parsed == source and match written.member_named("$defaults") {
+        some(declared) => result.defaults.stands_for(declared)
+        none => result.defaults.by_place.is_empty()
+      }
+    }
+  }
+
   var top = values.parse(source), links = List<LinkUse>()
   written_rules = top.remove("$exclude") else :list([])
   written_defaults = top.remove("$defaults") else json.from_members([])

@@ -24,6 +24,8 @@ pub type Study {
 }
 
 pub fn expand(settings: Settings) -> Study {
+  claim identical(result.defaults, settings.defaults)
+
   // Each run is one of the template's combinations, and no rule matches it.
   claim every identity, spelled in result.runs {
     any found: Combination {
