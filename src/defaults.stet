@@ -1,11 +1,15 @@
 // The values that the simulator uses for parameters that a run leaves out.
 import json { Tree }
 import ./identities { Identity }
-import ./places { Place }
+import ./places { Place, Step }
+import ./shapes { Shape, Trail, are_alike, lacks, overlap, shape_at, supplied, supplies }
 import ./values { mistake }
 
-// No default's place is inside another's.
 pub type Defaults { pub readonly by_place: Map<Place, Tree> }
+  // No default's place is inside another's.
+  claim every place, _ in @by_place {
+    every other, _ in @by_place { place == other or not overlap(place.steps, other.steps) }
+  }
 
 pub fn Defaults.empty() -> Defaults { Defaults { by_place: Map() } }
 
@@ -64,6 +68,12 @@ fn check_value(value: Tree, place: Place, section: Place) {
 }
 
 fn check_apart(all: [Place], section: Place) {
+  claim if succeeds {
+    every place in all {
+      every other in all { place == other or not overlap(place.steps, other.steps) }
+    }
+  }
+
   for inner in all {
     if all.first_where(outer => inner.is_inside(outer)) is some(outer) {
       fail mistake(section, "{inner.name} is inside {outer.name}, which has a default too")
@@ -109,9 +119,55 @@ pub fn Defaults.extended_to(self, declared: Defaults) -> Defaults {
   extended
 }
 
+// A run counts as having what it sets, and what a default supplies where it sets nothing.
+pub spec fn Defaults.counted_at(self, path: [Step], run: Tree) -> Shape {
+  place = @by_place.keys().first_where(place => supplies(place.steps, path, run))
+    else return shape_at(path, run)
+  supplied(place.steps, @by_place[place], path)
+}
+
 // Returns all that the run counts as having. That's for comparing and showing it, and never saved.
 pub fn Defaults.fill_in(self, take run: Tree) -> Tree {
-  for place, value in @by_place { place.fill(edit run, value) }
+  claim every path: Trail {
+    shape_at(path.steps, result) == @counted_at(path.steps, old run)
+  }
+
+  for place, value in @by_place {
+    invariant every other, _ in @by_place {
+      if _rest.has(other) { lacks(other.steps, run) == lacks(other.steps, old run) }
+    }
+
+    invariant every path: Trail {
+      (any other, default in @by_place {
+        not _rest.has(other)
+          and supplies(other.steps, path.steps, old run)
+          and shape_at(path.steps, run) == supplied(other.steps, default, path.steps)
+      })
+        or (shape_at(path.steps, run) == shape_at(path.steps, old run)
+          and every other, _ in @by_place {
+            _rest.has(other) or not supplies(other.steps, path.steps, old run)
+          })
+    }
+
+    place.fill(edit run, value)
+  }
+
+  prove every path: Trail {
+    shape_at(path.steps, run) == @counted_at(path.steps, old run)
+  } by {
+    prove every place, _ in @by_place {
+      every other, _ in @by_place {
+        if place != other
+            and overlap(place.steps, path.steps)
+            and overlap(other.steps, path.steps) {
+          path.steps.size < place.steps.size
+        }
+      }
+    } by {
+      shapes.only_the_way_is_shared(place.steps, other.steps, path.steps)
+    }
+  }
+
   run
 }
 
@@ -119,4 +175,56 @@ pub fn Defaults.fill_in(self, take run: Tree) -> Tree {
 pub fn Defaults.identity(self, run: Tree) -> Identity {
   if @by_place.is_empty() { return identities.identity(run) }  // This saves a copy.
   identities.identity(@fill_in(run))
+}
+
+pub proof fn just_runs_that_count_alike_are_one(defaults: Defaults, first: Tree, second: Tree) {
+  claim if defaults.identity(first) returns one and defaults.identity(second) returns other {
+    (one == other) == every path: Trail {
+      are_alike(defaults.counted_at(path.steps, first), defaults.counted_at(path.steps, second))
+    }
+  }
+
+  if defaults.by_place.is_empty() {
+    alike_once_filled(defaults, first, first, second, second)
+  } else if defaults.fill_in(first) returns one and defaults.fill_in(second) returns other {
+    alike_once_filled(defaults, first, one, second, other)
+  }
+}
+
+// Merged runs never disagree about what they both set, or about anything that has no default.
+pub proof fn no_other_difference_is_lost(
+  defaults: Defaults,
+  first: Tree,
+  second: Tree,
+  path: Trail,
+) {
+  claim if defaults.identity(first) returns left
+      and defaults.identity(second) returns right
+      and left == right {
+    (one, other) = (shape_at(path.steps, first), shape_at(path.steps, second))
+    are_alike(one, other)
+      or ((one is :missing or other is :missing)
+        and any place, _ in defaults.by_place { overlap(place.steps, path.steps) })
+  }
+
+  just_runs_that_count_alike_are_one(defaults, first, second)
+}
+
+proof fn alike_once_filled(defaults: Defaults, first: Tree, one: Tree, second: Tree, other: Tree) {
+  require every path: Trail {
+    shape_at(path.steps, one) == defaults.counted_at(path.steps, first)
+  }
+
+  require every path: Trail {
+    shape_at(path.steps, other) == defaults.counted_at(path.steps, second)
+  }
+
+  claim if identities.identity(one) returns left and identities.identity(other) returns right {
+    (left == right) == every path: Trail {
+      are_alike(defaults.counted_at(path.steps, first), defaults.counted_at(path.steps, second))
+    }
+  }
+
+  identities.just_equal_values_share_an_identity(one, other)
+  shapes.just_equal_values_are_alike(one, other)
 }

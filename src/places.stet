@@ -1,15 +1,16 @@
 // Names the parts of nested settings. Messages, exclusions and the table all use these names.
 import json { Tree }
 import scan { Scanner }
+import ./shapes { Trail, are_keys, lacks, overlap, shape_at, supplied, supplies }
 
 // How many levels deep JSON may nest, and so how many steps a parameter's place can have.
 pub const max_depth = 100
 
-type Step = member(Text) | item(Int)
+pub type Step = member(Text) | item(Int)
 
 // The way from the top of the settings to one value. Different places have different names, such
 // as `galaxies[0].mass` and `rates["H.alpha"]`. The top's name is empty.
-pub type Place { pub readonly name: Text, steps: List<Step> }
+pub type Place { pub readonly name: Text, pub readonly steps: List<Step> }
 
 pub fn Place.top() -> Place { Place { name: "", steps: [] } }
 
@@ -32,7 +33,7 @@ pub fn Place.item(self, index: Int) -> Place {
 pub fn Place.is_item(self) -> Bool { @steps.last() is some(:item(_)) }
 
 pub fn Place.is_inside(self, outer: Place) -> Bool {
-  outer.steps.size < @steps.size and @steps[..outer.steps.size] == outer.steps
+  self != outer and outer.steps.size <= @steps.size and @steps[..outer.steps.size] == outer.steps
 }
 
 fn needs_quotes(key: Str) -> Bool {
@@ -108,6 +109,22 @@ pub fn Place.fill(self, edit settings: Tree, value: Tree) {
 }
 
 fn fill_along(steps: [Step], edit parent: Tree, value: Tree) {
+  claim every path: Trail {
+    if supplies(steps, path.steps, old parent) {
+      shape_at(path.steps, parent) == supplied(steps, value, path.steps)
+    }
+  }
+
+  claim every path: Trail {
+    supplies(steps, path.steps, old parent)
+      or shape_at(path.steps, parent) == shape_at(path.steps, old parent)
+  }
+
+  // Whether another default applies doesn't depend on this one.
+  claim every other: Trail {
+    overlap(steps, other.steps) or lacks(other.steps, parent) == lacks(other.steps, old parent)
+  }
+
   [step, ..] = steps else return
   match step {
     :member(key) => if parent.get(key) is not none {
@@ -123,6 +140,20 @@ fn fill_along(steps: [Step], edit parent: Tree, value: Tree) {
 
 // Returns the value inside a new object for each step, or none if a step is a list item.
 fn wrap(steps: [Step], value: Tree) -> Tree? {
+  claim (result is not none) == are_keys(steps)
+  claim if result is some(wrapped) {
+    every path: Trail {
+      shape_at(path.steps, wrapped)
+        == if overlap(steps, path.steps) { supplied(steps, value, path.steps) } else { :missing }
+    }
+  }
+
+  claim if result is some(wrapped) {
+    every other: Trail {
+      overlap(steps, other.steps) or lacks(other.steps, wrapped) == are_keys(other.steps)
+    }
+  }
+
   [step, ..] = steps else return copy value
   :member(key) = step else return none
   var object = json.from_members([])
