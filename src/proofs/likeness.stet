@@ -7,6 +7,7 @@ pub proof fn just_equal_values_are_alike(first: Tree, second: Tree) {
   }
 
   if identities.are_equal(first, second) {
+    // This direction goes by induction on the path, and the other by induction on the value.
     prove every path: Trail {
       are_alike(shape_at(path.steps, first), shape_at(path.steps, second))
     } by {
@@ -37,8 +38,6 @@ proof fn alike_values_are_equal(first: Tree, second: Tree) {
 
   decreases first.weight()
   claim identities.are_equal(first, second)
-
-  prove are_alike(shape_at([], first), shape_at([], second))
 
   if first is :list(items) and second is :list(others) {
     prove every index, item in items { identities.are_equal(item, others[index]) } by {
@@ -80,7 +79,6 @@ proof fn parts_are_alike(first: Tree, second: Tree, step: Step) {
       are_alike(shape_at(path.steps, one), shape_at(path.steps, other))
     } by {
       longer = Trail { steps: [step] + path.steps }
-      prove identical(longer.steps[1..], path.steps)
       prove are_alike(shape_at(longer.steps, first), shape_at(longer.steps, second))
     }
   }
