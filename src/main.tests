@@ -816,3 +816,15 @@ test "whatever interrupts a command, its defaults are recorded with the numbers 
     }
   })
 }
+
+test "a wrongly recorded default can be corrected by hand, as README.md says" {
+  with_tool(() => {
+    sweep("small out")
+    write_with_defaults(`"gas": 0`, `"steps": 1, "mass": 1, "gas": 0`)
+    expect_sweep("", "1 run: 0 new, 1 earlier")
+
+    write_file("out/runs.json", (read_file("out/runs.json") else "").replace(`"gas":0`, `"gas":1`))
+    write_with_defaults(`"gas": 1`, `"steps": 1, "mass": 1, "gas": {"$vary": [0, 1]}`)
+    expect_sweep("file           gas  mass\nrun-0003.json  0    1\n", "2 runs: 1 new, 1 earlier")
+  })
+}

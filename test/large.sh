@@ -13,6 +13,13 @@ echo '21,000 runs: 1,000 new, 20,000 earlier' | diff - summary
 test "$(ls runs | grep -c '^run-')" -eq 21000
 test "$(cut -d, -f5- runs/runs.csv | sort -u | wc -l)" -eq 21001
 
+# A new parameter with a default repeats none of those runs.
+study 21 | sed 's/^{/{"$defaults": {"gas.fraction": 0}, "gas": {"fraction": {"$vary": [0, 0.2]}}, /' \
+  > study.json
+"$PROGRAM" study.json runs > printed 2> summary
+echo '42,000 runs: 21,000 new, 21,000 earlier' | diff - summary
+test "$(cut -d, -f5- runs/runs.csv | sort -u | wc -l)" -eq 42001
+
 # If unchosen alternatives were expanded and then merged, this would take 10^100 steps.
 models=$(for model in $(seq 100); do echo "\"m$model\": {\"scale\": $(vary 10)},"; done)
 echo '{"model": {"$choose": {'"$models"'}}}' > models.json
