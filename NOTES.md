@@ -1,5 +1,8 @@
 # Notes
 
+## Open question
+- Is it right that `--digits` leaves some numbers long? Rounding 0.1231 and 0.1232 to three digits can give two runs the same row, which rule 6 forbids. The request for `--digits` didn't mention that, so rule 6 wins, and such runs show in full the numbers on which they differ.
+
 ## Rules that must always hold
 1. A run keeps its number as my study grows or shrinks, and no number ever goes to another run.
 2. Runs with equal values are one run, whatever the order of their keys or the spelling of their decimals. So are a run that leaves a parameter out and one that sets it to its declared default. Runs that differ in any other way, however slightly, are never merged.
@@ -11,6 +14,8 @@
 8. A warning never changes which runs I get, their numbers or their files.
 9. Once my folder has recorded a default, no command drops or changes it. It's recorded no later than the numbers that depend on it.
 10. Declaring a default never changes an earlier run's number, listed settings or file.
+11. `--digits` changes only how the tables show numbers. My run files, runs.json, warnings and counts are just what they'd be without it.
+12. Each number in a table is its run's value, or that value correctly rounded.
 
 ## Other rules
 - Runs are compared by all their values, so adding a parameter makes new runs, except at its declared default.
@@ -25,7 +30,10 @@
 - New runs are numbered on from the highest number in the list, starting at 1. Gaps aren't filled.
 - They're numbered with keys and alternatives in sorted order, and values as listed. The last variation changes fastest.
 - Numbers are compared exactly, so 1, 1.0 and 10e-1 are equal, as are 0 and -0. The string "1" is different, and a list's order matters.
-- A run file spells its numbers as the settings did when the run was first numbered. The table uses each value's first spelling.
+- A run file spells its numbers as the settings did when the run was first numbered. The table uses each value's first spelling, unless it's rounded.
+- `--digits N` rounds a number that has more than N significant digits, counted from its first nonzero digit to its last. It rounds the exact decimal, with halves away from zero.
+- A rounded number has no trailing zeros after its point. It's plain if its rounded size is at least 0.001 and below a million, and otherwise like 1e6 or -1.23e-4.
+- Runs whose rows would have equal values once rounded keep in full each number on which any two of them differ. 0.30 and 0.3 are equal there too. Every listed run counts, even if it isn't printed or has left the study. All other cells are rounded, so a value can be in full in one row and rounded in another.
 - The table puts a string in JSON's quotes unless it's a plain word. A top-level parameter named run, file, batch or in_study gets a dot before its heading. In the printed table, a character that can't be seen is shown as its JSON escape.
 - Keys that start with `$` are reserved for marks, and an unknown one is refused. So is one that names an alternative, is inside a value that a rule compares with, or is in the settings of a run in the list.
 - A link's name holds across the whole file, so its lists have equal lengths even in different alternatives.
