@@ -4,6 +4,7 @@ import json { Tree }
 import unicode
 import ./identities { Identity }
 import ./places { Place }
+import ./rounding { Digits }
 import ./run_lists { Run, RunList, file_name }
 import ./values
 
@@ -14,7 +15,8 @@ type Row { number: run_lists.Number, batch: Int, is_wanted: Bool }
 
 type Column {
   name: Text,
-  // Each distinct value as it was first spelled, so that equal values look the same.
+  // Each distinct value as it was first spelled, so that equal values look the same. Rounding adds
+  // the shorter spellings after those.
   spellings: List<Text> = [],
   positions: Map<Identity, Size> = Map(),
   // Each row's position in `spellings`, or none if its run doesn't have this parameter.
@@ -79,6 +81,64 @@ fn is_plain_word(text: Str) -> Bool {
     and first.is_letter()
     and text.bytes.all(byte => byte is '!'..='~')
     and text is not "true" | "false" | "null"
+}
+
+// Rounds the numbers. Rows that would then be alike keep in full the numbers on which they differ.
+// That can't make a row like any other, since a number in full still rounds to what it did.
+pub fn Table.round(edit self, digits: Digits) {
+  leaders = @leaders_when_rounded(digits)
+  for edit column in @columns { column.round(digits, leaders) }
+}
+
+// Groups the rows that would have equal values in every column, and gives each its group's first.
+fn Table.leaders_when_rounded(self, digits: Digits) -> List<Size> {
+  var leaders: List<Size> = List.filled(@rows.size, 0)
+  for column in @columns {
+    classes = column.classes_when_rounded(digits)
+    var firsts = Map<(Size, Size?), Size>()
+    for row, cell in column.cells {
+      leaders[row] = firsts.get_or_insert((leaders[row], cell.map(at => classes[at])), row)
+    }
+  }
+
+  leaders
+}
+
+// Gives each value a class, which it shares with those that would be equal to it. Spellings can't
+// be compared for this, since 0.30 keeps its own and 0.301 becomes 0.3.
+fn Column.classes_when_rounded(self, digits: Digits) -> List<Size> {
+  var classes = List<Size>(), firsts = Map<Identity, Size>()
+  for position, spelling in @spellings {
+    number = json.Number.of(shorten(spelling, digits)) else {
+      classes.push(position)
+      continue
+    }
+
+    classes.push(firsts.get_or_insert(identities.identity(:number(number)), position))
+  }
+
+  classes
+}
+
+fn Column.round(edit self, digits: Digits, leaders: [Size]) {
+  var differing = Set<Size>()
+  for row, leader in leaders {
+    if @cells[row] != @cells[leader] { differing.add(leader) }
+  }
+
+  full_count = @spellings.size
+  @spellings += @spellings.map(spelling => shorten(spelling, digits))
+  for row, leader in leaders {
+    if @cells[row] is some(position) and not differing.has(leader) {
+      @cells[row] = full_count + position
+    }
+  }
+}
+
+// A string is never spelled like a number, so it's left alone.
+fn shorten(spelling: Str, digits: Digits) -> Text {
+  if json.Number.of(spelling) is none { return spelling }
+  rounding.shorten(spelling, digits).into_text() else panic("a number is ASCII")
 }
 
 const own_headings: List<Text> = ["run", "file", "batch", "in_study"]

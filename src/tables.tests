@@ -181,3 +181,92 @@ test "a run shows the defaults that it counts as having, and only what differs g
   expect csv.rows(Table(list, Map()).csv(), ',').map(row => row[4..].join(","))
     == ["a,at[1],gas,gas.share", "1,1,,0.0", "2,1,,0.0", "3,2,,0.0", "4,1,null,"]
 }
+
+// The parameters' cells in each row of the rounded table.
+fn rounded_cells(sources: [Text], digits: Digits) -> List<List<Text>> {
+  var list = RunList.new()
+  list.add_new(wanting(sources))
+  var differences = Table(list, Map())
+  differences.round(digits)
+  csv.rows(differences.csv(), ',')[1..].map(row => copy row[4..])
+}
+
+// Each run is written as a list of its values.
+fn rounded_rows(runs: [Str], digits: Digits) -> List<Text> {
+  rounded_cells(runs.map(run => "\{\"a\": [{run}]}"), digits).map(row => row.join(" "))
+}
+
+test "only numbers are rounded" {
+  expect rounded_rows([`"0.123456"`, `"v1.2345"`, `"NaN"`, `"Infinity"`, "null", "[]", "1.25"], 2)
+    == [`"0.123456"`, "v1.2345", "NaN", "Infinity", "null", "[]", "1.3"]
+}
+
+test "rows that rounding would make alike keep in full just the numbers on which they differ" {
+  expect rounded_rows(["0.1231, 45.678", "0.1232, 45.678", "0.5678, 45.678", "0.1231, 1"], 3)
+    == ["0.1231 45.7", "0.1232 45.7", "0.568 45.7", "0.123 1"]
+}
+
+test "a column stays, and is rounded, if its numbers become equal but the rows don't" {
+  expect rounded_rows(["0.1231, 1", "0.1232, 2", "0.1233"], 3) == ["0.123 1", "0.123 2", "0.123 "]
+}
+
+test "rows aren't told apart by two spellings of one value" {
+  expect rounded_rows(["0.30", "0.30000000000000004", "200000000000", "200000000001"], 3)
+    == ["0.30", "0.30000000000000004", "200000000000", "200000000001"]
+}
+
+test "rounding changes nothing in a table without numbers to round" {
+  sources: List<Text> = [each(lookalikes), each(lookalikes)]
+  expect rounded_cells(sources, 1) == csv.rows(csv_of(sources), ',')[1..].map(row => copy row[4..])
+}
+
+// A value, how it's shown in full and at two digits, and a number that's shared by those which are
+// equal at two digits.
+table Near | source: Str | rounded: Str | class: Int {
+  short    | "0.30"      | "0.30"       | 0
+  above    | "0.301"     | "0.3"        | 0
+  below    | "0.295"     | "0.3"        | 0
+  next     | "0.305"     | "0.31"       | 1
+  negative | "-0.301"    | "-0.3"       | 2
+  quoted   | `"0.301"`   | `"0.301"`    | 3
+  missing  | ""          | ""           | 4
+}
+
+fn near_source(run: [Near]) -> Text {
+  var members = List<Text>()
+  for index, near in run {
+    if near is not :missing { members.push("\"p{index}\": {near.source}") }
+  }
+
+  "\{{members.join(", ")}}"
+}
+
+test "a cell is in full just if it differs from a row that rounding would make alike" (
+  drawn: List<[Near; 3]>,
+) {
+  runs = Set.of(drawn).keys()
+  columns = [0, 1, 2].filter(at => runs.any(run => run[at] != runs[0][at]))
+  rows = rounded_cells(runs.map(run => near_source(run)), 2)
+  expect rows == runs.map(run => {
+    alike = runs.filter(other => other.map(near => near.class) == run.map(near => near.class))
+    columns.map(at => {
+      is_in_full = alike.any(other => other[at] != run[at])
+      "{if is_in_full { run[at].source } else { run[at].rounded }}"
+    })
+  })
+}
+
+fn value_of_cell(cell: Str) -> Identity? {
+  if cell.is_empty() { none } else { identities.identity(values.parse(cell)) }
+}
+
+// The numbers are close together, so that many of them round to the same.
+type Close = Int where 940 <= it <= 1060
+
+test "however few the digits, no two rows have equal values" (drawn: List<(Close, Close)>) {
+  sources = drawn.map(((mass, gas)) => "\{\"mass\": {mass}e8, \"gas\": {gas}e-4}")
+  for digits in 1..=4 {
+    rows = rounded_cells(sources, digits).map(row => row.map(cell => value_of_cell(cell)))
+    expect Set.of(rows).size == Set.of(drawn).size
+  }
+}
