@@ -1,8 +1,9 @@
-// sweep [--dry-run] SETTINGS FOLDER
+// sweep [--dry-run] [--digits N] SETTINGS FOLDER
 import cli
 import io
 import system
 import ./folders
+import ./rounding { Digits }
 import ./run_lists { Run, RunList, adds_just, has_same_runs, keeps_runs }
 import ./settings as settings_file
 import ./studies { Study }
@@ -14,10 +15,11 @@ data Options {
   settings: cli.File,  // JSON, with $vary, $link, $choose, $exclude and $defaults marks
   folder: cli.File,    // holds the run files, their list (runs.json) and their table (runs.csv)
   dry_run: Bool,       // show the new runs, and write nothing
+  digits: Digits?,     // round the tables' numbers to N significant digits, from 1 to 17
 }
 
 Options is cli.Cli {
-  settings as "SETTINGS", folder as "FOLDER", dry_run as "-n --dry-run"
+  settings as "SETTINGS", folder as "FOLDER", dry_run as "-n --dry-run", digits as "--digits N"
 }
 
 // A mistake in the settings. Any other that reaches main is in the list of runs.
@@ -44,7 +46,7 @@ fn apply_defaults(take list: RunList, study: Study) -> RunList {
   }
 }
 
-fn make_plan(take list: RunList, study: Study) -> Plan {
+fn make_plan(take list: RunList, study: Study, digits: Digits?) -> Plan {
   claim if succeeds { keeps_runs(old list, result.list) }
   claim if succeeds { adds_just(old list, result.list, study.runs) }
   claim if succeeds {
@@ -54,27 +56,29 @@ fn make_plan(take list: RunList, study: Study) -> Plan {
   }
 
   list.add_new(study.runs)
-  Plan { new_runs: list.due(study.runs), differences: Table(list, study.runs), list }
+  var differences = Table(list, study.runs)
+  if digits is some(count) { differences.round(count) }
+  Plan { new_runs: list.due(study.runs), differences, list }
 }
 
-fn plan_for_folder(folder: io.Folder, study: Study) -> Plan {
+fn plan_for_folder(folder: io.Folder, study: Study, digits: Digits?) -> Plan {
   list = folders.load_list(folder)
   folders.check_list_is_current(folder, list)
-  plan = make_plan(apply_defaults(list, study), study)
+  plan = make_plan(apply_defaults(list, study), study, digits)
   folders.check_names_are_free(folder, plan.new_runs)
   plan
 }
 
-fn preview_folder(path: Path, study: Study) -> Plan {
+fn preview_folder(path: Path, study: Study, digits: Digits?) -> Plan {
   folder = io.Folder.open_to_read(path) catch io.Error { reason: :missing, .. } {
-    return make_plan(apply_defaults(RunList.new(), study), study)
+    return make_plan(apply_defaults(RunList.new(), study), study, digits)
   }
 
   _lock = folder.lock(shared: true)
-  plan_for_folder(folder, study)
+  plan_for_folder(folder, study, digits)
 }
 
-fn update_folder(path: Path, study: Study) -> Plan {
+fn update_folder(path: Path, study: Study, digits: Digits?) -> Plan {
   // Before the study's runs are looked up, the list gets its defaults, which changes no run.
   claim before folders.save_list(_, _) {
     last folders.load_list returned loaded
@@ -167,7 +171,7 @@ fn update_folder(path: Path, study: Study) -> Plan {
 
   folder = io.Folder.open_or_create(path)
   _lock = folder.lock()
-  var plan = plan_for_folder(folder, study)
+  var plan = plan_for_folder(folder, study, digits)
   folders.save_list(folder, plan.list)
   folders.write_runs(folder, plan.new_runs)
   folders.save_table(folder, plan.differences.csv())
@@ -201,7 +205,7 @@ fn execute(options: Options) {
     last settings_file.parse returned parsed and identical(parsed, settings)
   }
 
-  claim before update_folder(_, study) {
+  claim before update_folder(_, study, _) {
     last studies.expand returned expanded and identical(expanded, study)
   }
 
@@ -220,7 +224,12 @@ fn execute(options: Options) {
   study = read_study(options.settings)
   for warning in study.warnings { io.print_error("sweep: warning: {warning.message()}") }
 
-  plan = if options.dry_run { preview_folder(path, study) } else { update_folder(path, study) }
+  plan = if options.dry_run {
+    preview_folder(path, study, options.digits)
+  } else {
+    update_folder(path, study, options.digits)
+  }
+
   io.write_stdout(plan.differences.excerpt(plan.new_runs)) catch error {
     fail PrintFailed { error, written: if options.dry_run { [] } else { plan.new_runs } }
   }
