@@ -262,8 +262,20 @@ fn report_failed_print(failure: PrintFailed, folder: Str) -> u8 {
   report(exit_code, unprinted_notice(failure.written, folder))
 }
 
+// If N is left out, --digits takes an operand for it, and cli would only say that one is missing.
+fn report_command_line(error: cli.Error) -> u8 {
+  arguments = Env.args()
+  if error.reason is :too_few
+      and arguments.find_where(argument => argument == "--digits") is some(at)
+      and arguments.get(at + 1)?.to_int() is none {
+    return cli.report(cli.invalid("sweep", "--digits needs a whole number after it"))
+  }
+
+  cli.report(error)
+}
+
 fn main() -> u8 {
-  options = cli.read<Options>("sweep") catch e { return cli.report(e) }
+  options = cli.read<Options>("sweep") catch e { return report_command_line(e) }
   execute(options) catch e {
     folder = options.folder.text().trim_suffix("/")
     return match e {

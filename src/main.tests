@@ -951,6 +951,18 @@ test "--digits takes only a whole number from 1 to 17" {
   })
 }
 
+test "--digits is named if its number is left out, and not if an operand is" {
+  with_tool(() => {
+    expect run_command(each("--digits small out", "small --digits out")) == CommandResult {
+      exit_code: 2,
+      stderr: "sweep: --digits needs a whole number after it (see --help)\n",
+    }
+
+    expect run_command("--digits 3 small") == run_command("small")
+    expect read_file("out/runs.json") is none
+  })
+}
+
 test "the help shows --digits" {
   with_tool(() => { expect run_command("--help").stdout.contains("--digits N") })
 }
