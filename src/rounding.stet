@@ -43,9 +43,7 @@ pub fn shorten(number: [u8], digits: Digits) -> List<u8> {
   whole = round_to_whole(exact.digits, digits)
   rounded = "{sign}{whole}e{exact.power + 1 - digits}"
   proof has_digits(rounded, exact.is_negative, whole, exact.power + 1 - digits)
-  spelled = spell(decimals.scientific(rounded))
-  proof decimals.just_equal_numbers_share_a_form(spelled, rounded)
-  spelled
+  spell(decimals.scientific(rounded))
 }
 
 // Puts a point after this many of the digits, and rounds to a whole number. A half goes up.

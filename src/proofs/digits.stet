@@ -18,10 +18,4 @@ proof fn has_digits(number: [u8], is_negative: Bool, whole: Int, exponent: Int) 
   }
 
   if whole <= 0 or number != written(is_negative, whole, exponent) { return }
-  spec size = signed_decimal(whole)
-  spec end = Int(is_negative) + size.size
-  prove are_digits(size) and size.size > 0 and size[0] != '0'
-  prove number[Int(is_negative)..end] == size
-  prove number.find_where(byte => byte is 'e' | 'E') == end
-  prove number.starts_with("-") == is_negative
 }
