@@ -34,3 +34,16 @@ echo '{"a": '"$(vary 1000)"', "b": '"$(vary 100)"',
   seq 1001 100990 | sed 's/^/sweep: warning: $exclude[0]: a is never /'
   echo '99,000 runs: 99,000 new, 0 earlier; 1,000 excluded (dry run: nothing was written)'
 } | cmp - warnings
+
+# Rounding tells 42,000 runs apart as before, though one digit makes most of their numbers equal.
+cp runs/runs.json listed-runs
+cp runs/runs.csv full.csv
+"$PROGRAM" --digits 1 study.json runs > printed 2> summary
+echo '42,000 runs: 0 new, 42,000 earlier' | diff - summary
+cmp listed-runs runs/runs.json
+test "$(cut -d, -f5- runs/runs.csv | sort -u | wc -l)" -eq 42001
+
+# Every one of 100,000 long numbers is rounded, since no two become equal.
+echo '{"a": {"$vary": ['"$(seq -s, -f '%.0f.4999999999999999999' 100000)"']}}' > long.json
+"$PROGRAM" --dry-run --digits 7 long.json long 2> summary | awk 'NR > 1 { print $2 }' > printed
+seq -f '%.0f.5' 100000 | cmp - printed
