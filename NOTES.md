@@ -1,8 +1,5 @@
 # Notes
 
-## Open question
-- Is it right that `--digits` leaves some numbers long? Rounding 0.1231 and 0.1232 to three digits can give two runs the same row, which rule 6 forbids. The request for `--digits` didn't mention that, so rule 6 wins, and such runs show in full the numbers on which they differ.
-
 ## Rules that must always hold
 1. A run keeps its number as my study grows or shrinks, and no number ever goes to another run.
 2. Runs with equal values are one run, whatever the order of their keys or the spelling of their decimals. So are a run that leaves a parameter out and one that sets it to its declared default. Runs that differ in any other way, however slightly, are never merged.
