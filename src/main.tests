@@ -1004,3 +1004,35 @@ fn expect_only_rounding(digits: Digits) {
     }
   }
 }
+
+// Runs 1 and 2 have two angles, and the settings add a third.
+fn write_grown_angles(saved_table: Str) {
+  write_list([`{"angle": 0}`, `{"angle": 45}`])
+  write_file("in", `{"angle": {"$vary": [0, 45, 90]}}`)
+  write_file("out/runs.csv", saved_table)
+}
+
+fn added(what: Str) -> Text { "out/runs.csv: {what}, so move this file away" }
+
+fn added_column(heading: Str) -> Text {
+  added("the heading {json.quote(heading)} isn't a parameter of any listed run")
+}
+
+test "a column of results isn't erased" {
+  with_tool(() => {
+    write_grown_angles(
+      "run,file,batch,in_study,angle,result\n"
+        + "1,run-0001.json,1,yes,0,merger\n2,run-0002.json,1,yes,45,flyby\n"
+    )
+    expect_refusal(added_column("result"))
+  })
+}
+
+test "a result with no heading isn't erased" {
+  with_tool(() => {
+    write_grown_angles(
+      "run,file,batch,in_study,angle\n1,run-0001.json,1,yes,0\n2,run-0002.json,1,yes,45,flyby\n"
+    )
+    expect_refusal(added("the row on line 3 has more cells than there are headings"))
+  })
+}
