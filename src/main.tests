@@ -1036,3 +1036,131 @@ test "a result with no heading isn't erased" {
     expect_refusal(added("the row on line 3 has more cells than there are headings"))
   })
 }
+
+// What can give a folder a parameter. The settings' own runs and defaults aren't in it yet.
+type Origin = first_run | second_run | recorded_default | nothing
+
+table Heading | text: Str     | origin: Origin {
+  constant    | "steps"       | :first_run
+  object      | "disk"        | :first_run
+  item        | "disk.at[0]"  | :first_run
+  with_comma  | "x,y"         | :second_run
+  with_quotes | `["H.alpha"]` | :second_run
+  dotted      | ".batch"      | :second_run
+  default     | "gas.share"   | :recorded_default
+  on_the_way  | "gas"         | :recorded_default
+  own_again   | "batch"       | :nothing
+  stray_dot   | ".steps"      | :nothing
+  capital     | "Steps"       | :nothing
+  past_end    | "disk.at[1]"  | :nothing
+  unlisted    | "spin"        | :nothing
+  blank       | ""            | :nothing
+}
+
+data EditedTable {
+  has_second_run: Bool,
+  has_default: Bool,
+  headings: FewHeadings,
+  // Each row has this many more cells than there are headings.
+  surpluses: [Surplus; 2],
+  cell: EditedCell,
+  is_from_spreadsheet: Bool,
+}
+
+type FewHeadings = List<Heading> where it.size <= 3
+type Surplus = Int where -1 <= it <= 1
+
+table EditedCell | text: Str {
+  empty          | ""
+  word           | "merger"
+  quoted         | `"a, ""b"", c"`
+  inches         | `5"`
+  unclosed       | `"a`
+}
+
+fn EditedTable.write(self) {
+  defaults = if @has_default { `"gas.share": 0` } else { "" }
+  second = if @has_second_run { `{"x,y": 1, "H.alpha": 1, "batch": 1, "steps": 1}` } else { `{}` }
+  runs = `{"number": 1, "settings": {"steps": 1, "disk": {"at": [0]}}}, `
+    + "\{\"number\": 2, \"settings\": {second}}"
+  write_file("out/runs.json", "\{\"defaults\": \{{defaults}}, \"runs\": [{runs}]}")
+  write_with_defaults(`"spin": 0, ` + defaults, `"spin": 1`)
+
+  var saved: Text = if @is_from_spreadsheet { "\u{feff}" } else { "" }
+  ending: csv.LineEnding = if @is_from_spreadsheet { :crlf } else { :lf }
+  own: List<Text> = ["run", "file", "batch", "in_study"]
+  csv.add_exact_row(edit saved, own + @headings.map(heading => "{heading.text}"), ',', ending)
+  for index, surplus in @surpluses {
+    saved.add("{index + 1}{",0".repeat(2 + @headings.size + surplus)},{@cell.text}{ending.text()}")
+  }
+
+  write_file("out/runs.csv", saved)
+}
+
+fn EditedTable.modeled_refusal(self) -> Text? {
+  for heading in @headings {
+    is_known = match heading.origin {
+      :first_run => true
+      :second_run => @has_second_run
+      :recorded_default => @has_default
+      :nothing => false
+    }
+
+    if heading is :own_again or @headings.count(other => other == heading) > 1 {
+      return added("the heading {json.quote(heading.text)} appears more than once")
+    }
+
+    if not is_known { return added_column(heading.text) }
+  }
+
+  added("the row on line {2 + (try @surpluses.find(1))} has more cells than there are headings")
+}
+
+test "a table is overwritten exactly when nothing is outside its own columns" (
+  edited: EditedTable,
+) {
+  with_tool(() => {
+    edited.write()
+    if edited.modeled_refusal() is some(message) {
+      expect_refusal(message)
+      remove_file("out/runs.csv")
+    }
+
+    write_file("fresh/runs.json", read_file("out/runs.json") else "")
+    sweep("in out")
+    sweep("in fresh")
+    expect read_file("out/runs.csv") == read_file("fresh/runs.csv")
+  })
+}
+
+test "every table that the command wrote still opens, however out of date" (seed: u64) {
+  set_time_limit(120s)
+  var rng = random.new(seed)
+  whole = sketches.draw(edit rng, most_runs: 8)
+  declared = sketches.draw_defaults(edit rng, sketches.combinations(whole))
+  with_tool(() => {
+    var written = List<Text>()
+    for step in 0..3 {
+      version = if step == 2 { whole } else { sketches.draw_omissions(whole, declared, edit rng) }
+      write_file("in", sketches.source_of(version, edit rng, [], declared.first_items(step)))
+      outcome = run_command("in out")
+      if outcome.stderr.starts_with("sweep: in: $defaults: ") { continue }
+      expect outcome.exit_code == 0
+
+      written.push(read_file("out/runs.csv") else "")
+      for saved in written {
+        write_file("out/runs.csv", saved)
+        sweep("-n in out")
+      }
+    }
+  })
+}
+
+test "a table opens whatever its parameters are called" (key: Text) {
+  with_tool(() => {
+    name = json.quote(key.replace("$", "_"))  // A key that starts with $ is a mark.
+    write_file("in", "\{{name}: \{\"$vary\": [1, \{{name}: 2}]}}")
+    sweep("in out")
+    sweep("in out")
+  })
+}
