@@ -13,6 +13,7 @@
 10. Declaring a default never changes an earlier run's number, listed settings or file.
 11. `--digits` changes only how the tables show numbers. My run files, runs.json, warnings and counts are just what they'd be without it.
 12. Each number in a table is its run's value, or that value correctly rounded.
+13. No command erases a column that I added to runs.csv under a name of my own.
 
 ## Other rules
 - Runs are compared by all their values, so adding a parameter makes new runs, except at its declared default.
@@ -40,6 +41,7 @@
 - Equal values in one list get one warning, with the first spelling. It shows the value as JSON on one line, with its keys sorted. Hidden characters in the value or the path are shown as escapes.
 - JSON is refused if it repeats a key, has half a surrogate pair or an exponent of over 15 digits, or nests more than 100 levels deep.
 - A list of runs is refused if it repeats a number or a run, or if a run file or the table has a number that it doesn't. So is a runs.csv that isn't this command's table.
+- After those refusals, runs.csv is refused for its leftmost heading that's repeated or is no listed run's parameter, or else for its first row with too many cells, even empty ones. A heading has to be spelled as the table would spell it. Runs and defaults that only the settings have don't count. In a line whose quotes can't be made out, every comma starts a cell.
 - A run is marked `"pending": true` in the list until its file is safely written. It counts as new the next time that a study asks for it, so adding that mark by hand brings a deleted file back. A file that's already there has to have its listed settings, with no default added or left out.
 - The folder's own runs.json is refused as the settings file, as a wrong command line.
 - Commands on the same folder wait for each other.

@@ -37,7 +37,7 @@ pub fn load_list(folder: io.Folder) -> RunList {
 }
 
 // If the list has lost a run, going on would give that run a second number, or give its number to
-// another.
+// another. If the table has more than the list can account for, going on would erase that.
 pub fn check_list_is_current(folder: io.Folder, list: RunList) {
   advice = "so restore the latest {list_name}, or move this file away"
   listed = Set.of(list.runs.map((_, run) => run.number))
@@ -49,12 +49,17 @@ pub fn check_list_is_current(folder: io.Folder, list: RunList) {
   }
 
   // The table remembers the numbers even if the run files have been moved.
-  saved = folder.read(table_name) catch io.Error { reason: :missing, .. } { return }
-  numbers = tables.numbers_in(saved.utf8_lossy())
+  contents = folder.read(table_name) catch io.Error { reason: :missing, .. } { return }
+  saved = contents.utf8_lossy()
+  numbers = tables.numbers_in(saved)
     else fail Conflict { name: table_name, message: "this isn't sweep's table, so move it away" }
 
   if numbers.filter(number => not listed.has(number)).max() is some(lost) {
     fail Conflict { name: table_name, message: "run {lost} isn't in the list, {advice}" }
+  }
+
+  if tables.first_addition(saved, list) is some(addition) {
+    fail Conflict { name: table_name, message: "{addition}, so move this file away" }
   }
 }
 

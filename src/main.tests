@@ -1037,6 +1037,37 @@ test "a result with no heading isn't erased" {
   })
 }
 
+test "a heading that only starts like the table's own, or can't all be seen, is named" {
+  with_tool(() => {
+    write_grown_angles("run,file,batch,in_study_notes,angle\n")
+    expect_refusal(added_column("in_study_notes"))
+    write_grown_angles("run,file,batch,in_study,angle\u{200b}\n")
+    expect_refusal(added(`the heading "angle\u200b" isn't a parameter of any listed run`))
+  })
+}
+
+test "a table's other refusals come before an added column's" {
+  with_tool(() => {
+    write_grown_angles("run,file,batch,in_study,result\n3,run-0003.json,1,yes,merger\n")
+    expect_refusal(
+      "out/runs.csv: run 3 isn't in the list, so restore the latest runs.json, or move this file away"
+    )
+    write_grown_angles("run,file,batch,in_study,result\ntotal,,,,2\n")
+    expect_refusal("out/runs.csv: this isn't sweep's table, so move it away")
+  })
+}
+
+test "odd line ends and quotes hide no added cell" {
+  with_tool(() => {
+    rows = ["run,file,batch,in_study,angle", "1,run-0001.json,1,yes,0", "2,run-0002.json,1,yes,"]
+
+    // As in a spreadsheet, CR CR LF leaves a blank line.
+    (ending, line) = each(("\n", 3), ("\r", 3), ("\r\r\n", 5))
+    write_grown_angles(rows.join(ending) + each(`45,flyby`, `"45,flyby`, `45",fly"by`))
+    expect_refusal(added("the row on line {line} has more cells than there are headings"))
+  })
+}
+
 // What can give a folder a parameter. The settings' own runs and defaults aren't in it yet.
 type Origin = first_run | second_run | recorded_default | nothing
 

@@ -2,6 +2,7 @@
 import csv
 import json { Tree }
 import unicode
+import ./defaults { Defaults }
 import ./identities { Identity }
 import ./places { Place }
 import ./rounding { Digits }
@@ -26,7 +27,8 @@ type Column {
 pub fn Table.new(list: RunList, wanted: Map<Identity, Text>) -> Table {
   var rows = List<Row>(), columns = Map<Text, Column>()
   for identity, run in list.runs {
-    for_each_leaf(list.defaults.fill_in(run.settings()), Place.top(), (place, value) => {
+    for_each_parameter(run, list.defaults, (place, value) => {
+      if not is_leaf(value) { return }
       edit column = columns.get_or_insert_by(place.name, () => Column {
         name: place.name,
         cells: List.filled(list.runs.size, none),
@@ -46,16 +48,27 @@ pub fn Table.new(list: RunList, wanted: Map<Identity, Text>) -> Table {
   }
 }
 
-// Visits each value below the top that has no others inside it, including an empty list or object.
-fn for_each_leaf(value: Tree, place: Place, visit: fn(Place, Tree)) {
+// Visits all that the run has, even by default, including the lists and objects that hold the rest.
+fn for_each_parameter(run: Run, defaults: Defaults, visit: fn(Place, Tree)) {
+  for_each_value(defaults.fill_in(run.settings()), Place.top(), visit)
+}
+
+fn for_each_value(value: Tree, place: Place, visit: fn(Place, Tree)) {
+  if not place.name.is_empty() { visit(place, value) }
   match value {
-    :list(items) if not items.is_empty() => for index, item in items {
-      for_each_leaf(item, place.item(index), visit)
+    :list(items) => for index, item in items { for_each_value(item, place.item(index), visit) }
+    :object(fields) => for index, key in fields.names {
+      for_each_value(fields.values[index], place.member(key), visit)
     }
-    :object(fields) if not fields.names.is_empty() => for index, key in fields.names {
-      for_each_leaf(fields.values[index], place.member(key), visit)
-    }
-    else => if not place.name.is_empty() { visit(place, value) }
+    else => {}
+  }
+}
+
+fn is_leaf(value: Tree) -> Bool {
+  match value {
+    :list(items) => items.is_empty()
+    :object(fields) => fields.names.is_empty()
+    else => true
   }
 }
 
@@ -144,9 +157,11 @@ fn shorten(spelling: Str, digits: Digits) -> Text {
 const own_headings: List<Text> = ["run", "file", "batch", "in_study"]
 
 // No place's name starts with a dot, so one sets a parameter apart from the table's own columns.
-fn Table.headings(self) -> List<Text> {
-  @columns.map(column => if own_headings.has(column.name) { ".{column.name}" } else { column.name })
+fn heading_of(name: Text) -> Text {
+  if own_headings.has(name) { ".{name}" } else { name }
 }
+
+fn Table.headings(self) -> List<Text> { @columns.map(column => heading_of(column.name)) }
 
 fn Table.cells(self, row: Size) -> List<Text> { @columns.map(column => column.text_at(row)) }
 
@@ -174,6 +189,52 @@ pub fn numbers_in(saved: Str) -> List<run_lists.Number>? {
   }
 
   numbers
+}
+
+// Describes the first heading, or else row, that has more than a table of this list could have had.
+pub fn first_addition(saved: Str, list: RunList) -> Text? {
+  leniency = csv.Leniency { quotes: :allow_stray, allow_lone_cr: true }
+  repaired = csv.repair(saved.trim_prefix("\u{feff}"), ',', leniency)
+  lines = repaired.lines()
+  headings = cells_in(try lines.first())
+  if first_added_heading(headings, list) is some(description) { return description }
+
+  // Most rows have too few commas to need parsing.
+  long = try lines.find_where(line => {
+    line.count(",") >= headings.size and cells_in(line).size > headings.size
+  })
+
+  "the row on line {long + 1} has more cells than there are headings"
+}
+
+// If an edit has broken the line's quotes, every comma counts, so that no cell can be overlooked.
+fn cells_in(line: Str) -> List<Text> {
+  rows = csv.rows(line, ',') catch csv.ParseError(_) {
+    return line.split(',').map(cell => "{cell}")
+  }
+
+  rows.flat_map(row => row)
+}
+
+fn first_added_heading(headings: [Text], list: RunList) -> Text? {
+  var unknown = Set.of(headings).difference(Set.of(own_headings))
+  for _, run in list.runs {
+    if unknown.is_empty() { break }
+    for_each_parameter(run, list.defaults, (place, _) => {
+      unknown.swap_remove(heading_of(place.name))
+    })
+  }
+
+  var counts = Map<Text, Int>()
+  for heading in headings { counts.increment(heading) }
+  for index, heading in headings {
+    if own_headings.get(index) == heading { continue }
+    subject = "the heading {values.escape_hidden(json.quote(heading))}"
+    if counts[heading] > 1 { return "{subject} appears more than once" }
+    if unknown.has(heading) { return "{subject} isn't a parameter of any listed run" }
+  }
+
+  none
 }
 
 // Lays out the rows of these runs for a terminal.
