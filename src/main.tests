@@ -6,6 +6,7 @@ import server/scenarios {
   CommandResult, check_concurrent, power_loss, read_file, remove_file, run_command, start_command,
   write_file,
 }
+import unix { FileControl, FileInfo }
 import ./sketches { Default, Sketch, counts_as }
 
 with scenarios
@@ -1193,5 +1194,39 @@ test "a table opens whatever its parameters are called" (key: Text) {
     write_file("in", "\{{name}: \{\"$vary\": [1, \{{name}: 2}]}}")
     sweep("in out")
     sweep("in out")
+  })
+}
+
+// As between two machines on NFS or SMB, a lock on a folder keeps nobody out.
+type NetworkDisk { folder_lock: FileControl.flock }
+
+NetworkDisk is FileControl {
+  fn flock(self, f: system.OpenFile, mode: system.Lock) -> FileControl.flock {
+    if FileInfo.stat_of(f) is :ok(found) and found.kind is :folder { return @folder_lock }
+    FileControl.flock(f, mode)
+  }
+
+  forward reopen, check_write_access_in, open_append, append, set_crash_log, set_crash_file
+  forward make_pipe_in, remove_in, remove_folder_in, rename_new_in, swap_in, link_in, symlink_in
+  forward any_link_in, chmod_in, chown_in, set_times_in, sync_filesystem, send_to_drive
+  forward set_attribute, clone_file
+}
+
+// Each command runs as if on a machine of its own.
+fn with_cluster(folder_lock: FileControl.flock = :done, scene: fn()) {
+  scenarios.run(
+    () => with FileControl = NetworkDisk { folder_lock } { main() },
+    autostart: false,
+    () => {
+      for value in 0..=2 { write_file("a{value}", "\{\"a\": {value}}") }
+      scene()
+    },
+  )
+}
+
+test "two machines don't give two runs one number" {
+  with_cluster(() => {
+    sweep("a0 out")
+    check_concurrent("a1 out", "a2 out")
   })
 }
