@@ -79,6 +79,11 @@ fn preview_folder(path: Path, study: Study, digits: Digits?) -> Plan {
 }
 
 fn update_folder(path: Path, study: Study, digits: Digits?) -> Plan {
+  // The list is only read once a file is locked, since a folder's lock may not reach every machine.
+  claim before folders.load_list(_) {
+    last io.File.lock(_, _, is_shared) returned _ and not is_shared
+  }
+
   // Before the study's runs are looked up, the list gets its defaults, which changes no run.
   claim before folders.save_list(_, _) {
     last folders.load_list returned loaded

@@ -1230,3 +1230,18 @@ test "two machines don't give two runs one number" {
     check_concurrent("a1 out", "a2 out")
   })
 }
+
+type FolderAge = missing | from_older_sweep | current
+
+test "commands on two machines act as if one ran after the other, whatever the folder's age" {
+  set_time_limit(120s)
+  with_cluster(() => {
+    match each(FolderAge.all) {
+      :missing => {}
+      :from_older_sweep => write_list([`{"a": 0}`])
+      :current => sweep("a0 out")
+    }
+
+    check_concurrent(each("a1 out", "-n a1 out"), each("a2 out", "-n a2 out", "-n a1 out"))
+  })
+}
