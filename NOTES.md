@@ -1,7 +1,7 @@
 # Notes
 
 ## Rules that must always hold
-1. A run keeps its number as my study grows or shrinks, and no number ever goes to another run.
+1. A run keeps its number as my study grows or shrinks, and no number ever goes to another run, even from two machines.
 2. Runs with equal values are one run, whatever the order of their keys or the spelling of their decimals. So are a run that leaves a parameter out and one that sets it to its declared default. Runs that differ in any other way, however slightly, are never merged.
 3. I get every combination that I asked for, once, and none that I excluded. A parameter inside an unchosen alternative never creates extra runs.
 4. Lists that vary together have equal lengths, and never get out of step.
@@ -44,4 +44,5 @@
 - After those refusals, runs.csv is refused for its leftmost heading that's repeated or is no listed run's parameter, or else for its first row with too many cells, even empty ones. A heading has to be spelled as the table would spell it. Runs and defaults that only the settings have don't count. In a line whose quotes can't be made out, every comma starts a cell.
 - A run is marked `"pending": true` in the list until its file is safely written. It counts as new the next time that a study asks for it, so adding that mark by hand brings a deleted file back. A file that's already there has to have its listed settings, with no default added or left out.
 - The folder's own runs.json is refused as the settings file, as a wrong command line.
-- Commands on the same folder wait for each other.
+- Commands on the same folder wait for each other, and for an older sweep on the same machine. A dry run in a folder with no runs.lock starts again if a real command begins meanwhile.
+- A real command may leave runs.lock behind even if it's refused. It gives that file mode 666 if it's empty and the user owns it.

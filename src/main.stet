@@ -3,6 +3,7 @@ import cli
 import io
 import system
 import ./folders
+import ./locks
 import ./rounding { Digits }
 import ./run_lists { Run, RunList, adds_just, has_same_runs, keeps_runs }
 import ./settings as settings_file
@@ -74,8 +75,14 @@ fn preview_folder(path: Path, study: Study, digits: Digits?) -> Plan {
     return make_plan(apply_defaults(RunList.new(), study), study, digits)
   }
 
-  _lock = folder.lock(shared: true)
-  plan_for_folder(folder, study, digits)
+  // A plan or a refusal that was made from a half-updated folder could be wrong.
+  lock = locks.to_read(folder)
+  plan = plan_for_folder(folder, study, digits) catch e {
+    if lock.was_bypassed(folder) { return preview_folder(path, study, digits) }
+    fail e
+  }
+
+  if lock.was_bypassed(folder) { preview_folder(path, study, digits) } else { plan }
 }
 
 fn update_folder(path: Path, study: Study, digits: Digits?) -> Plan {
@@ -163,7 +170,7 @@ fn update_folder(path: Path, study: Study, digits: Digits?) -> Plan {
   claim never uses files except [
     files.read,
     io.Folder.open_or_create,
-    io.Folder.lock,
+    locks.to_update,
     folders.save_list,
     folders.save_table,
     folders.write_runs,
@@ -175,7 +182,7 @@ fn update_folder(path: Path, study: Study, digits: Digits?) -> Plan {
   }
 
   folder = io.Folder.open_or_create(path)
-  _lock = folder.lock()
+  _lock = locks.to_update(folder)
   var plan = plan_for_folder(folder, study, digits)
   folders.save_list(folder, plan.list)
   folders.write_runs(folder, plan.new_runs)
@@ -222,7 +229,7 @@ fn execute(options: Options) {
 
   claim if options.dry_run and fails PrintFailed(failure) { failure.written.is_empty() }
 
-  claim never uses files except [files.read, io.Folder.lock, update_folder]
+  claim never uses files except [files.read, io.Folder.lock, io.File.lock, update_folder]
 
   path = options.folder.path()
   if folders.is_list_of(path, options.settings.path()) { fail ListAsSettings {} }

@@ -30,6 +30,10 @@ test "$(cat printed-* | grep -c '^run-')" -eq 5
 test "$(cat runs/run-*.json | grep mass | sort -u | wc -l)" -eq 8
 test ! -e runs/run-0009.json
 
+# Other users can take the lock, whatever the umask of the one who made it.
+(umask 077 && "$PROGRAM" study-4.json shared)
+ls -l shared/runs.lock | grep -q '^-rw-rw-rw-'
+
 echo '{"mass": {"$vary": []}}' > study.json
 code=0
 "$PROGRAM" study.json runs || code=$?
