@@ -1321,3 +1321,30 @@ test "a lock file that was left private is opened up, unless it has contents" {
     expect lock_mode() == mode and read_file("out/runs.lock") == contents
   })
 }
+
+test "exclude without its $ gets a warning, and is still a parameter" {
+  with_tool(() => {
+    write_list([`{"angle": 0}`, `{"angle": 45}`])
+    write_file("in", `{"angle": {"$vary": [0, 45]}, "exclude": [{"angle": 0}]}`)
+    expect run_command("in out") == warned(
+      "file           angle  exclude[0].angle\nrun-0003.json  0      0\nrun-0004.json  45     0\n",
+      ["exclude is a parameter: did you mean $exclude?"],
+      "2 runs: 2 new, 0 earlier",
+    )
+
+    // Earlier runs get no warning.
+    write_file("in", `{"angle": 0}`)
+    expect_sweep("", "1 run: 0 new, 1 earlier")
+  })
+}
+
+test "vary without its $ gets a warning, in a dry run too" {
+  with_tool(() => {
+    write_file("in", `{"mass": {"$vary": [1, 2]}, "orbit": {"angle": {"vary": [0, 45]}}}`)
+    expect run_command("--dry-run in out") == warned(
+      "file           mass\nrun-0001.json  1\nrun-0002.json  2\n",
+      ["orbit.angle.vary is a parameter: did you mean $vary?"],
+      "2 runs: 2 new, 0 earlier (dry run: nothing was written)",
+    )
+  })
+}
