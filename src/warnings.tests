@@ -1,3 +1,4 @@
+import random { Rng }
 import ./settings
 import ./studies
 
@@ -55,4 +56,59 @@ test "a list or an object is compared whole, and shown on one line" {
 test "hidden characters in the path and the value are shown as escapes" {
   expect warnings_of(`"a\u200b": 1`, `{"a\u200b": {"$in": [1, "é\n\u00a0\u001b\udb40\udc41"]}}`)
     == [`$exclude[0]: a\u200b is never "é\n\u00a0\u001b\udb40\udc41"`]
+}
+
+const drawn_keys: List<Text> = [
+  "exclude",
+  "defaults",
+  "vary",
+  "choose",
+  "link",
+  "Vary",
+  "ovary",
+  "a.vary",
+  "b\u{200b}",
+]
+
+// Writes settings, and notes the last key of each path that it gives a parameter.
+type Drawing { rng: Rng, last_keys: Map<Text, Text> = Map() }
+
+fn Drawing.value(edit self, path: Str, depth: Int) -> Text {
+  match if depth <= 0 { 0 } else { @rng.below(5) } {
+    0 => `"vary"`
+    1 => "[{@value("{path}[0]", depth - 1)}, {@value("{path}[1]", depth - 1)}]"
+    2 => "\{\"$vary\": [{@value(path, depth - 1)}, {@value(path, depth - 1)}]}"
+    else => "\{{@members(@rng.sample(drawn_keys, @rng.below(4)), path, depth - 1)}}"
+  }
+}
+
+// If a key is a choice's, its alternatives bring the keys after it.
+fn Drawing.members(edit self, keys: [Text], parent: Str, depth: Int) -> Text {
+  [key, ..] = keys else return ""
+  step: Text = if key.has('.') { "[\"{key}\"]" } else if parent == "" { key } else { ".{key}" }
+  @last_keys[parent + step] = key
+  if @rng.chance(0.75) {
+    return "\"{key}\": {@value(parent + step, depth)}, {@members(keys[1..], parent, depth)}"
+  }
+
+  var alternatives = ""
+  for name in @rng.sample(drawn_keys, 2) {
+    alternatives.add("\"{name}\": \{{@members(keys[1..], parent, depth)}}, ")
+  }
+
+  "\"{key}\": \{\"$choose\": \{{alternatives}}}, "
+}
+
+test "just the parameters that are named like a mark get warnings, before the rules" (seed: u64) {
+  var drawing = Drawing { rng: random.new(seed) }, expected = List<Text>()
+  members = drawing.members(drawing.rng.sample(drawn_keys, 3), "", depth: 2)
+  for path in drawing.last_keys.keys().sorted() {
+    key = drawing.last_keys[path]
+    if path is "exclude" | "defaults" or key is "vary" | "choose" {
+      expected.push("{path.replace("\u{200b}", `\u200b`)} is a parameter: did you mean ${key}?")
+    }
+  }
+
+  expect warnings_of(members + `"z": 0`, `{"z": {"vary": 1}}`)
+    == expected + [`$exclude[0]: z is never {"vary":1}`, "$exclude[0] matches no run"]
 }
