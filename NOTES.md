@@ -37,7 +37,8 @@
 - A link's name holds across the whole file, so its lists have equal lengths even in different alternatives.
 - These likely slips are refused: a link with one list, an empty `$vary`, `$choose` or rule, a rule on a parameter that no run has, and an alternative that brings a key that's already set beside it.
 - A value in a rule is a plain one, or one in `$in` or `$not_in`, and not a bound. It's looked for in all the combinations of the present settings, excluded or not, whatever the rule's other conditions say.
-- Warnings go rule by rule: paths in sorted order, `$in` before `$not_in`, and each list in its own order. A rule that matches nothing gets a warning after those.
+- Warnings of a forgotten `$` come first, one for each path, in sorted order, with hidden characters as escapes. They're for every parameter that's written in the present settings, even if no run gets it. A path that's only in a rule, a default or an earlier run gets none.
+- The other warnings go rule by rule: paths in sorted order, `$in` before `$not_in`, and each list in its own order. A rule that matches nothing gets a warning after those.
 - Equal values in one list get one warning, with the first spelling. It shows the value as JSON on one line, with its keys sorted. Hidden characters in the value or the path are shown as escapes.
 - JSON is refused if it repeats a key, has half a surrogate pair or an exponent of over 15 digits, or nests more than 100 levels deep.
 - A list of runs is refused if it repeats a number or a run, or if a run file or the table has a number that it doesn't. So is a runs.csv that isn't this command's table.

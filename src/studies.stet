@@ -109,7 +109,8 @@ pub fn expand(settings: Settings) -> Study {
     unseen.cross_off(combination)
   }
 
-  study.warnings = warnings.collect(settings.rules, unseen, study.idle_rules)
+  study.warnings = warnings.missing_dollars(settings.template)
+    + warnings.collect(settings.rules, unseen, study.idle_rules)
   prove every place: Place, value: ListedValue {
     if study.warnings.has(:absent_value(place, value)) {
       every found in all.given { not value.is_in(found.run) }

@@ -1,18 +1,38 @@
-// Finds the likely slips in the rules. They only warn, since a study may shrink away from a rule.
+// Finds the likely slips in the settings. They only warn, since a study may shrink away from a
+// rule, and a simulator may have a parameter that's named like a mark.
 import json { Tree }
 import ./exclusions { ListedValue, Rule }
 import ./identities { Identity }
 import ./places { Place }
+import ./templates { Template }
 import ./values
 
-pub type Warning = absent_value(rule: Place, value: ListedValue) | idle_rule(Place)
+pub type Warning =
+  | missing_dollar(parameter: Place, word: Text)
+  | absent_value(rule: Place, value: ListedValue)
+  | idle_rule(Place)
 
 pub fn Warning.message(self) -> Text {
   match self {
+    :missing_dollar(parameter, word) =>
+      values.escape_hidden("{parameter.name} is a parameter: did you mean ${word}?")
     :absent_value(rule, value) =>
       values.escape_hidden("{rule.name}: {value.parameter.name} is never {value.json}")
     :idle_rule(rule) => "{rule.name} matches no run"
   }
+}
+
+pub fn missing_dollars(template: Template) -> List<Warning> {
+  claim every warning in result { warning is :missing_dollar(_, _) }
+
+  parameters = template.possible_places().values().sorted_by(place => place.name[..])
+  parameters.filter_map(parameter => missing_dollar_at(parameter))
+}
+
+fn missing_dollar_at(parameter: Place) -> Warning? {
+  :member(key) = try parameter.steps.last() else return none
+  is_like_mark = parameter.name is "exclude" | "defaults" or key is "vary" | "choose"
+  if is_like_mark { :missing_dollar(parameter, key) } else { none }
 }
 
 // The rules' values that no combination has had so far. They're kept by parameter, so that a
