@@ -1348,3 +1348,49 @@ test "vary without its $ gets a warning, in a dry run too" {
     )
   })
 }
+
+test "a run that has gas doesn't get an empty cell for it" {
+  with_tool(() => {
+    disks = `{"gas": null}, {"gas": {"fraction": 0.2}}, {"gas": [7]}, {"gas": []}, {"stars": 1}`
+    write_file("in", `{"disk": {"$vary": [` + disks + `]}}`)
+    expect_sweep(
+      `
+        file           disk.gas  disk.gas.fraction  disk.gas[0]  disk.stars
+        run-0001.json  null
+        run-0002.json  {...}     0.2
+        run-0003.json  [...]                        7
+        run-0004.json  []
+        run-0005.json                                            1
+
+        `,
+      "5 runs: 5 new, 0 earlier",
+    )
+    expect csv.rows(read_file("out/runs.csv") else "", ',').map(row => row[4])
+      == ["disk.gas", "null", `{...}`, "[...]", "[]", ""]
+  })
+}
+
+test "an older table opens after a spreadsheet has saved it, and gets the cell that it lacked" {
+  with_tool(() => {
+    write_file(
+      "out/runs.json",
+      `
+        {"defaults": {"gas.fraction": 0}, "runs": [
+          {"number": 1, "batch": 1, "settings": {"gas": null, "run": 1, "x,y": "a,b"}},
+          {"number": 2, "batch": 1, "settings": {"run": 2, "x,y": 2}}
+        ]}
+        `,
+    )
+    write_file(
+      "out/runs.csv",
+      "\u{feff}run,file,batch,in_study,gas,gas.fraction,.run,\"x,y\"\r\n"
+        + "1,run-0001.json,1,yes,null,,1,\"a,b\"\r\n2,run-0002.json,1,yes,,0,2,2\r\n",
+    )
+    write_with_defaults(`"gas.fraction": 0`, `"run": 3, "x,y": 2`)
+    expect_sweep(
+      "file           gas    gas.fraction  .run  x,y\nrun-0003.json  \{...}  0             3     2\n",
+      "1 run: 1 new, 0 earlier",
+    )
+    expect (read_file("out/runs.csv") else "").lines()[2] == `2,run-0002.json,1,no,{...},0,2,2`
+  })
+}
