@@ -1,4 +1,6 @@
+import random
 import ./helpers { declaring, wanting }
+import ./sketches { Sketch }
 
 fn csv_of(sources: [Text]) -> Text {
   var list = RunList.new()
@@ -268,5 +270,55 @@ test "however few the digits, no two rows have equal values" (drawn: List<(Close
   for digits in 1..=4 {
     rows = rounded_cells(sources, digits).map(row => row.map(cell => value_of_cell(cell)))
     expect Set.of(rows).size == Set.of(drawn).size
+  }
+}
+
+// What a run has at a path, going by all that it counts as having.
+type Holding = nothing | whole(Sketch) | abbreviated(Text)
+
+fn holding_at(path: Str, counted: Map<Text, Sketch>) -> Holding {
+  value = counted.get(path) else return :nothing
+  if not counted.any((other, _) => other.starts_with("{path}.") or other.starts_with("{path}[")) {
+    return :whole(value)
+  }
+
+  :abbreviated(if value is :list(_) { "[...]" } else { `{...}` })
+}
+
+test "a cell is empty exactly when its run lacks that parameter, even by default" (
+  seed: u64,
+  digits: Digits?,
+) {
+  var rng = random.new(seed)
+  combinations = sketches.combinations(sketches.draw(edit rng, most_runs: 12))
+  declared = sketches.draw_defaults(edit rng, combinations)
+  var sources = List<Text>(), runs = List<Map<Text, Sketch>>(), list = RunList.new()
+  for combination in combinations {
+    run = sketches.draw_omissions(combination, declared, edit rng)
+    counted = sketches.counts_as(run, declared)
+    if runs.has(counted) { continue }
+    runs.push(counted)
+    sources.push(sketches.source_of(run, edit rng))
+  }
+
+  list.add_new(wanting(sources))
+  list = list.with_defaults(declaring(sketches.write_defaults(declared, edit rng)), [])
+  var differences = Table(list, Map())
+  if digits is some(count) { differences.round(count) }
+  rows = csv.rows(differences.csv(), ',').map(row => copy row[4..])
+
+  expect rows[0] == Set.of(runs.flat_map(run => run.keys())).keys().sorted().filter(path => {
+    holdings = runs.map(run => holding_at(path, run))
+    holdings.any(one => one is :whole(_)) and holdings.any(one => one != holdings[0])
+  })
+
+  for index, run in runs {
+    for at, cell in rows[index + 1] {
+      match holding_at(rows[0][at], run) {
+        :nothing => { expect cell == "" }
+        :abbreviated(text) => { expect cell == text }
+        :whole(_) => { expect cell != "" and not cell.contains("...") }
+      }
+    }
   }
 }
