@@ -14,6 +14,7 @@
 11. `--digits` changes only how the tables show numbers. My run files, runs.json, warnings and counts are just what they'd be without it.
 12. Each number in a table is its run's value, or that value correctly rounded.
 13. No command erases a column that I added to runs.csv under a name of my own.
+14. A cell is empty exactly when its run lacks that parameter, even by default.
 
 ## Other rules
 - Runs are compared by all their values, so adding a parameter makes new runs, except at its declared default.
@@ -32,6 +33,7 @@
 - `--digits N` rounds a number that has more than N significant digits, counted from its first nonzero digit to its last. It rounds the exact decimal, with halves away from zero.
 - A rounded number has no trailing zeros after its point. It's plain if its rounded size is at least 0.001 and below a million, and otherwise like 1e6 or -1.23e-4.
 - Runs whose rows would have equal values once rounded keep in full each number on which any two of them differ. 0.30 and 0.3 are equal there too. Every listed run counts, even if it isn't printed or has left the study. All other cells are rounded, so a value can be in full in one row and rounded in another.
+- A path gets no column if every run that has it has a nonempty list or object there. Their parts get the columns.
 - The table puts a string in JSON's quotes unless it's a plain word. A top-level parameter named run, file, batch or in_study gets a dot before its heading. In the printed table, a character that can't be seen is shown as its JSON escape.
 - Keys that start with `$` are reserved for marks, and an unknown one is refused. So is one that names an alternative, is inside a value that a rule compares with, or is in the settings of a run in the list.
 - A link's name holds across the whole file, so its lists have equal lengths even in different alternatives.

@@ -16,8 +16,8 @@ type Row { number: run_lists.Number, batch: Int, is_wanted: Bool }
 
 type Column {
   name: Text,
-  // Each distinct value as it was first spelled, so that equal values look the same. Rounding adds
-  // the shorter spellings after those.
+  // Each distinct value as it was first spelled, so that equal values look the same. Any
+  // abbreviations come after those, and then rounding adds the shorter spellings.
   spellings: List<Text> = [],
   positions: Map<Identity, Size> = Map(),
   // Each row's position in `spellings`, or none if its run doesn't have this parameter.
@@ -25,10 +25,14 @@ type Column {
 }
 
 pub fn Table.new(list: RunList, wanted: Map<Identity, Text>) -> Table {
-  var rows = List<Row>(), columns = Map<Text, Column>()
+  var rows = List<Row>(), columns = Map<Text, Column>(), containers = Set<Text>()
   for identity, run in list.runs {
     for_each_parameter(run, list.defaults, (place, value) => {
-      if not is_leaf(value) { return }
+      if abbreviation(value) is not none {
+        containers.add(place.name)
+        return
+      }
+
       edit column = columns.get_or_insert_by(place.name, () => Column {
         name: place.name,
         cells: List.filled(list.runs.size, none),
@@ -40,11 +44,27 @@ pub fn Table.new(list: RunList, wanted: Map<Identity, Text>) -> Table {
     rows.push(Row { number: run.number, batch: run.batch, is_wanted: wanted.has(identity) })
   }
 
+  // Few studies need this second pass, which saves giving every list and object a column.
+  if columns.any((name, _) => containers.has(name)) { add_abbreviations(edit columns, list) }
+
   Table {
     rows,
     columns: columns.values()
       .filter(column => column.varies())
       .sorted_by(column => column.name[..]),
+  }
+}
+
+// A nonempty list or object makes no column, but has a cell if another run's value has made one.
+fn add_abbreviations(edit columns: Map<Text, Column>, list: RunList) {
+  var row: Size = 0
+  for _, run in list.runs {
+    for_each_parameter(run, list.defaults, (place, value) => {
+      text = abbreviation(value) else return
+      if edit columns.get(place.name) is some(column) { column.set_abbreviation(row, text) }
+    })
+
+    row += 1
   }
 }
 
@@ -64,17 +84,24 @@ fn for_each_value(value: Tree, place: Place, visit: fn(Place, Tree)) {
   }
 }
 
-fn is_leaf(value: Tree) -> Bool {
+// Returns none for a value with no others inside it, which is shown whole.
+fn abbreviation(value: Tree) -> Text? {
   match value {
-    :list(items) => items.is_empty()
-    :object(fields) => fields.names.is_empty()
-    else => true
+    :list(items) if not items.is_empty() => "[...]"
+    :object(fields) if not fields.names.is_empty() => `{...}`
+    else => none
   }
 }
 
 fn Column.set(edit self, row: Size, value: Tree) {
   position = @positions.get_or_insert(identities.identity(value), @spellings.size)
   if position == @spellings.size { @spellings.push(spell(value)) }
+  @cells[row] = position
+}
+
+fn Column.set_abbreviation(edit self, row: Size, text: Str) {
+  position = @spellings.find_last_where(spelling => spelling == text) else @spellings.size
+  if position == @spellings.size { @spellings.push(text) }
   @cells[row] = position
 }
 

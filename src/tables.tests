@@ -181,7 +181,7 @@ test "a run shows the defaults that it counts as having, and only what differs g
   list.add_new(wanted)
   list = list.with_defaults(declaring(`{"at": [0, 1], "gas.share": 0.0, "steps": 10}`), [])
   expect csv.rows(Table(list, Map()).csv(), ',').map(row => row[4..].join(","))
-    == ["a,at[1],gas,gas.share", "1,1,,0.0", "2,1,,0.0", "3,2,,0.0", "4,1,null,"]
+    == ["a,at[1],gas,gas.share", `1,1,{...},0.0`, `2,1,{...},0.0`, `3,2,{...},0.0`, "4,1,null,"]
 }
 
 // The parameters' cells in each row of the rounded table.
