@@ -1394,3 +1394,21 @@ test "an older table opens after a spreadsheet has saved it, and gets the cell t
     expect (read_file("out/runs.csv") else "").lines()[2] == `2,run-0002.json,1,no,{...},0,2,2`
   })
 }
+
+test "a fraction or an unclosed comment in the settings is a syntax error" {
+  with_tool(() => {
+    write_file("in", `{"mass_ratio": {"$vary": [1, 1/3]}}` + "\n")
+    expect_refusal("in: must be JSON, but has a syntax error at byte 30")
+    write_file("in", "\{ // a 1/3 merger\n\"path\": \"ic/a\",\n\"a\": 1, /* \"b\": 2}\n")
+    expect_refusal("in: must be JSON, but has a syntax error at line 3, column 9")
+  })
+}
+
+test "a comment in the list of runs is refused as a comment" {
+  with_tool(() => {
+    write_file("out/runs.json", `{"runs": [] /* none yet */}`)
+    expect run_command("small out") == refused(
+      "out/runs.json: must be JSON, which doesn't allow comments, but has a '/' at byte 12"
+    )
+  })
+}
