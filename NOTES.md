@@ -43,6 +43,7 @@
 - The other warnings go rule by rule: paths in sorted order, `$in` before `$not_in`, and each list in its own order. A rule that matches nothing gets a warning after those.
 - Equal values in one list get one warning, with the first spelling. It shows the value as JSON on one line, with its keys sorted. Hidden characters in the value or the path are shown as escapes.
 - JSON is refused if it repeats a key, has half a surrogate pair or an exponent of over 15 digits, or nests more than 100 levels deep.
+- A stray slash or an unclosed comment in the settings is a syntax error, with the words and the position that a `*` there gets. runs.json can't have comments.
 - A list of runs is refused if it repeats a number or a run, or if a run file or the table has a number that it doesn't. So is a runs.csv that isn't this command's table.
 - After those refusals, runs.csv is refused for its leftmost heading that's repeated or is no listed run's parameter, or else for its first row with too many cells, even empty ones. A heading has to be spelled as the table would spell it. Runs and defaults that only the settings have don't count. In a line whose quotes can't be made out, every comma starts a cell.
 - A run is marked `"pending": true` in the list until its file is safely written. It counts as new the next time that a study asks for it, so adding that mark by hand brings a deleted file back. A file that's already there has to have its listed settings, with no default added or left out.

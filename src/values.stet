@@ -35,7 +35,11 @@ pub fn parse(source: Str) -> Tree {
     max_depth: places.max_depth,
   }
 
-  doc = json.parse_with(source, options) catch e { fail json_mistake(e) }
+  doc = json.parse_with(source, options) catch e {
+    // The parser says this of any stray slash or unclosed comment, even when comments are allowed.
+    false_reason = "which doesn't allow comments, but has a '/'"
+    fail Mistake { message: e.public_message().replace(false_reason, "but has a syntax error") }
+  }
 
   // Each such half would become U+FFFD, and so two different strings or keys could look equal.
   if json.has_lone_surrogate(doc.json()) {
