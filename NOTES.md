@@ -1,5 +1,8 @@
 # Notes
 
+## Open question
+- Should a table that the command wrote open after a recorded default is corrected by hand? It may have a column that only the old default gave it, which can't be told from one of mine. Rule 13 wins, so it's refused, and README.md's steps say to move it away.
+
 ## Rules that must always hold
 1. A run keeps its number as my study grows or shrinks, and no number ever goes to another run, even from two machines.
 2. Runs with equal values are one run, whatever the order of their keys or the spelling of their decimals. So are a run that leaves a parameter out and one that sets it to its declared default. Runs that differ in any other way, however slightly, are never merged.

@@ -47,3 +47,12 @@ test "$(cut -d, -f5- runs/runs.csv | sort -u | wc -l)" -eq 42001
 echo '{"a": {"$vary": ['"$(seq -s, -f '%.0f.4999999999999999999' 100000)"']}}' > long.json
 "$PROGRAM" --dry-run --digits 7 long.json long 2> summary | awk 'NR > 1 { print $2 }' > printed
 seq -f '%.0f.5' 100000 | cmp - printed
+
+# One cell at the very end of 42,000 rows is enough to keep the table from being overwritten.
+sed '$s/$/,merger/' full.csv > edited.csv
+cp edited.csv runs/runs.csv
+code=0
+"$PROGRAM" study.json runs > printed 2> complaint || code=$?
+test "$code" -eq 1
+grep -q 'runs/runs.csv: the row on line 42001 has more cells' complaint
+cmp edited.csv runs/runs.csv
