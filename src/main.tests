@@ -7,6 +7,7 @@ import server/scenarios {
   CommandResult, check_concurrent, main_host, power_loss, read_file, remove_file, run_command,
   start_command, write_file,
 }
+import sim
 import unix { FileControl, FileInfo }
 import ./sketches { Default, Sketch, counts_as }
 
@@ -1067,6 +1068,30 @@ test "odd line ends and quotes hide no added cell" {
     (ending, line) = each(("\n", 3), ("\r", 3), ("\r\r\n", 5))
     write_grown_angles(rows.join(ending) + each(`45,flyby`, `"45,flyby`, `45",fly"by`))
     expect_refusal(added("the row on line {line} has more cells than there are headings"))
+  })
+}
+
+test "a column that's added while a command is still writing its runs isn't erased" {
+  with_tool(() => {
+    write_grown_angles("run,file,batch,in_study\n")
+    edited = "run,file,batch,in_study,result\n1,run-0001.json,0,yes,merger\n"
+    operation = each(1..=80)
+    (outcome, was_edited) = sim.pause_at_file_operation(
+      operation,
+      1m,
+      () => run_command("in out"),
+      _ => {
+        is_writing = run_file(3) is none
+        if is_writing { write_file("out/runs.csv", edited) }
+        is_writing
+      },
+    )
+
+    if operation == 80 { expect was_edited != true }  // So no operation was left out.
+    if was_edited != true { return }
+    expect outcome == refused(added_column("result")) and read_file("out/runs.csv") == edited
+    remove_file("out/runs.csv")
+    expect_sweep("file           angle\nrun-0003.json  90\n", "3 runs: 1 new, 2 earlier")
   })
 }
 
