@@ -49,6 +49,7 @@
 - A stray slash or an unclosed comment in the settings is a syntax error, with the words and the position that a `*` there gets. runs.json can't have comments.
 - A list of runs is refused if it repeats a number or a run, or if a run file or the table has a number that it doesn't. So is a runs.csv that isn't this command's table.
 - After those refusals, runs.csv is refused for its leftmost heading that's repeated or is no listed run's parameter, or else for its first row with too many cells, even empty ones. A heading has to be spelled as the table would spell it. Runs and defaults that only the settings have don't count. In a line whose quotes can't be made out, every comma starts a cell.
+- runs.csv is checked again once the run files are written. If an edit has made it wrong by then, it's refused, and the new runs stay pending, as after an interruption.
 - A run is marked `"pending": true` in the list until its file is safely written. It counts as new the next time that a study asks for it, so adding that mark by hand brings a deleted file back. A file that's already there has to have its listed settings, with no default added or left out.
 - The folder's own runs.json is refused as the settings file, as a wrong command line.
 - Commands on the same folder wait for each other, and for an older sweep on the same machine. A dry run in a folder with no runs.lock starts again if a real command begins meanwhile.

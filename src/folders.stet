@@ -37,30 +37,42 @@ pub fn load_list(folder: io.Folder) -> RunList {
 }
 
 // If the list has lost a run, going on would give that run a second number, or give its number to
-// another. If the table has more than the list can account for, going on would erase that.
+// another.
 pub fn check_list_is_current(folder: io.Folder, list: RunList) {
-  advice = "so restore the latest {list_name}, or move this file away"
-  listed = Set.of(list.runs.map((_, run) => run.number))
+  listed = listed_numbers(list)
   for name in folder.list_names() {
     number = run_lists.number_of_file(name) else continue
-    if not listed.has(number) {
-      fail Conflict { name, message: "this run isn't in the list, {advice}" }
-    }
+    if not listed.has(number) { fail unlisted(name, "this run") }
   }
 
-  // The table remembers the numbers even if the run files have been moved.
+  check_table(folder, list)
+}
+
+// The table remembers the numbers even if the run files have been moved. If it has anything else
+// that the list can't account for, saving it would erase that.
+pub fn check_table(folder: io.Folder, list: RunList) {
   contents = folder.read(table_name) catch io.Error { reason: :missing, .. } { return }
   saved = contents.utf8_lossy()
   numbers = tables.numbers_in(saved)
     else fail Conflict { name: table_name, message: "this isn't sweep's table, so move it away" }
 
+  listed = listed_numbers(list)
   if numbers.filter(number => not listed.has(number)).max() is some(lost) {
-    fail Conflict { name: table_name, message: "run {lost} isn't in the list, {advice}" }
+    fail unlisted(table_name, "run {lost}")
   }
 
   if tables.first_addition(saved, list) is some(addition) {
     fail Conflict { name: table_name, message: "{addition}, so move this file away" }
   }
+}
+
+fn listed_numbers(list: RunList) -> Set<run_lists.Number> {
+  Set.of(list.runs.map((_, run) => run.number))
+}
+
+fn unlisted(name: Str, run: Str) -> Conflict {
+  advice = "so restore the latest {list_name}, or move this file away"
+  Conflict { name, message: "{run} isn't in the list, {advice}" }
 }
 
 // A run that's due may already have its file, from an interrupted command, but not some other file.

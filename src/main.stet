@@ -186,6 +186,7 @@ fn update_folder(path: Path, study: Study, digits: Digits?) -> Plan {
   var plan = plan_for_folder(folder, study, digits)
   folders.save_list(folder, plan.list)
   folders.write_runs(folder, plan.new_runs)
+  folders.check_table(folder, plan.list)  // It may have been edited while the runs were written.
   folders.save_table(folder, plan.differences.csv())
   plan.list.mark_written(study.runs)
   folders.save_list(folder, plan.list)
