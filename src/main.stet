@@ -287,7 +287,7 @@ fn report_command_line(error: cli.Error) -> u8 {
   cli.report(error)
 }
 
-fn main() -> u8 {
+pub fn main() -> u8 {
   options = cli.read<Options>("sweep") catch e { return report_command_line(e) }
   execute(options) catch e {
     folder = options.folder.text().trim_suffix("/")

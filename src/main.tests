@@ -3,28 +3,19 @@ import csv
 import file_details
 import json
 import random
+import sim
+import unix { FileControl, FileInfo }
 import server/scenarios {
   CommandResult, check_concurrent, main_host, power_loss, read_file, remove_file, run_command,
   start_command, write_file,
 }
-import sim
-import unix { FileControl, FileInfo }
 import ./sketches { Default, Sketch, counts_as }
-
-with scenarios
-
-fn with_tool(scene: fn()) {
-  scenarios.run(main, autostart: false, () => {
-    write_file("small", `{"steps": 1.0, "mass": {"$vary": [1, 2]}}`)
-    write_file("grown", `{"mass": {"$vary": [3, 2.00, 4, 10e-1]}, "steps": 1}`)
-    write_file("other", `{"mass": {"$vary": [5, 4]}, "steps": 1}`)
-    scene()
-  })
+import ./scenes/harness {
+  expect_refusal, expect_sweep, folder_contents, refused, run_file, succeeded, sweep, with_tool,
+  write_list, write_with_defaults, write_with_rules,
 }
 
-fn sweep(arguments: Str) { expect run_command(arguments).exit_code == 0 }
-
-fn run_file(number: Size) -> Text? { read_file("out/{run_lists.file_name(number)}") }
+with scenarios
 
 test "a study grows, and only its new runs are written" {
   with_tool(() => {
@@ -161,93 +152,91 @@ test "exclusions and duplicates use no numbers, and are reported" {
   })
 }
 
-fn warned(stdout: Str, warnings: [Str], count: Str) -> CommandResult {
-  lines = warnings.map(warning => "sweep: warning: {warning}\n")
-  CommandResult { stdout, stderr: "{lines.join("")}{count}\n" }
-}
-
 const models = `"model": {"$choose": {"none": {}, "thick": {}, "thin": {}}}`
-
-fn write_study(parameters: Str, rules: Str) {
-  write_file("in", "\{{parameters}, \"$exclude\": [{rules}]}")
-}
 
 test "a misspelled value in $not_in gets a warning" {
   with_tool(() => {
-    write_study(
+    write_with_rules(
       `"angle": {"$vary": [0, 45]}, ` + models,
       `{"model": {"$not_in": ["thin", "thik"]}}`,
     )
-    expect run_command("in out") == warned(
-      "file           angle\nrun-0001.json  0\nrun-0002.json  45\n",
-      [`$exclude[0]: model is never "thik"`],
-      "2 runs: 2 new, 0 earlier; 4 excluded",
-    )
+    expect run_command("in out")
+      == succeeded(
+        "file           angle\nrun-0001.json  0\nrun-0002.json  45\n",
+        "2 runs: 2 new, 0 earlier; 4 excluded",
+        warnings: [`$exclude[0]: model is never "thik"`],
+      )
   })
 }
 
 test "a misspelled value in $in gets a warning, in a dry run too" {
   with_tool(() => {
-    write_study(`"disk": {` + models + `}`, `{"disk.model": {"$in": ["thin", "thik"]}}`)
-    expect run_command("--dry-run in out") == warned(
-      "file           disk.model\nrun-0001.json  none\nrun-0002.json  thick\n",
-      [`$exclude[0]: disk.model is never "thik"`],
-      "2 runs: 2 new, 0 earlier; 1 excluded (dry run: nothing was written)",
-    )
+    write_with_rules(`"disk": {` + models + `}`, `{"disk.model": {"$in": ["thin", "thik"]}}`)
+    expect run_command("--dry-run in out")
+      == succeeded(
+        "file           disk.model\nrun-0001.json  none\nrun-0002.json  thick\n",
+        "2 runs: 2 new, 0 earlier; 1 excluded (dry run: nothing was written)",
+        warnings: [`$exclude[0]: disk.model is never "thik"`],
+      )
   })
 }
 
 test "a hidden character in a rule's value shows in its warning" {
   with_tool(() => {
-    write_study(models, `{"model": {"$in": ["none", "thin\u200e"]}}`)
-    expect run_command("in out") == warned(
-      "file           model\nrun-0001.json  thick\nrun-0002.json  thin\n",
-      [`$exclude[0]: model is never "thin\u200e"`],
-      "2 runs: 2 new, 0 earlier; 1 excluded",
-    )
+    write_with_rules(models, `{"model": {"$in": ["none", "thin\u200e"]}}`)
+    expect run_command("in out")
+      == succeeded(
+        "file           model\nrun-0001.json  thick\nrun-0002.json  thin\n",
+        "2 runs: 2 new, 0 earlier; 1 excluded",
+        warnings: [`$exclude[0]: model is never "thin\u200e"`],
+      )
   })
 }
 
 test "a rule's values are compared as runs are, and earlier runs don't count" {
   with_tool(() => {
-    write_study(
+    write_with_rules(
       `"angle": {"$vary": [0, 30, 45, 90]}`,
       `{"angle": {"$below": 10}}, {"angle": {"$in": [4.5e1, "90"]}}`,
     )
-    expect run_command("in out") == warned(
-      "file           angle\nrun-0001.json  30\nrun-0002.json  90\n",
-      [`$exclude[1]: angle is never "90"`],
-      "2 runs: 2 new, 0 earlier; 2 excluded",
-    )
+    expect run_command("in out")
+      == succeeded(
+        "file           angle\nrun-0001.json  30\nrun-0002.json  90\n",
+        "2 runs: 2 new, 0 earlier; 2 excluded",
+        warnings: [`$exclude[1]: angle is never "90"`],
+      )
 
-    write_study(`"angle": {"$vary": [30, 60, 75]}`, `{"angle": {"$in": [75, 9.0e1, 90]}}`)
-    expect run_command("in out") == warned(
-      "file           angle\nrun-0003.json  60\n",
-      ["$exclude[0]: angle is never 9.0e1"],
-      "2 runs: 1 new, 1 earlier; 1 excluded",
-    )
+    write_with_rules(`"angle": {"$vary": [30, 60, 75]}`, `{"angle": {"$in": [75, 9.0e1, 90]}}`)
+    expect run_command("in out")
+      == succeeded(
+        "file           angle\nrun-0003.json  60\n",
+        "2 runs: 1 new, 1 earlier; 1 excluded",
+        warnings: ["$exclude[0]: angle is never 9.0e1"],
+      )
   })
 }
 
 test "a plain value gets a warning, even if another parameter has it" {
   with_tool(() => {
-    write_study(`"angle": {"$vary": [0, 45]}, "steps": 90`, `{"angle": 90}`)
-    expect run_command("in out") == warned(
-      "file           angle\nrun-0001.json  0\nrun-0002.json  45\n",
-      ["$exclude[0]: angle is never 90", "$exclude[0] matches no run"],
-      "2 runs: 2 new, 0 earlier",
-    )
+    write_with_rules(`"angle": {"$vary": [0, 45]}, "steps": 90`, `{"angle": 90}`)
+    expect run_command("in out")
+      == succeeded(
+        "file           angle\nrun-0001.json  0\nrun-0002.json  45\n",
+        "2 runs: 2 new, 0 earlier",
+        warnings: ["$exclude[0]: angle is never 90", "$exclude[0] matches no run"],
+      )
   })
 }
 
 test "a warning changes no run, number or file" {
   with_tool(() => {
     rule = each(`{"model": {"$in": [LIST]}}`, `{"model": {"$not_in": [LIST]}}`)
-    write_study(models, rule.replace("LIST", `"thin"`))
+    write_with_rules(models, rule.replace("LIST", `"thin"`))
     quiet = run_command("in quiet")
-    write_study(models, rule.replace("LIST", `"thik", "thin"`))
-    expect run_command("in out")
-      == warned(quiet.stdout, [`$exclude[0]: model is never "thik"`], quiet.stderr.trim())
+    write_with_rules(models, rule.replace("LIST", `"thik", "thin"`))
+    expect run_command("in out") == succeeded(quiet.stdout, quiet.stderr.trim(), warnings: [
+      `$exclude[0]: model is never "thik"`,
+    ])
     for name in ["runs.json", "runs.csv", "run-0001.json", "run-0002.json", "run-0003.json"] {
       expect read_file("out/{name}") == read_file("quiet/{name}")
     }
@@ -261,10 +250,6 @@ test "a study may have every run excluded" {
       == CommandResult { stderr: "0 runs: 0 new, 0 earlier; 1 excluded\n" }
     sweep("small out")
   })
-}
-
-fn refused(message: Str) -> CommandResult {
-  CommandResult { exit_code: 1, stderr: "sweep: {message}\n" }
 }
 
 test "each kind of failure has its exit code, and writes nothing" {
@@ -498,36 +483,6 @@ test "whatever interrupts a command, each run ends up with one number and one fi
 
     expect masses.sorted_by(mass => mass) == [1.0, 2.0, 3.0, 4.0, 5.0]
   })
-}
-
-fn write_with_defaults(defaults: Str, parameters: Str) {
-  write_file("in", "\{\"$defaults\": \{{defaults}}, {parameters}}")
-}
-
-// Lists these settings as written runs, numbered from 1.
-fn write_list(runs: [Str]) {
-  entries = List.filled_by(runs.size, at => "\{\"number\": {at + 1}, \"settings\": {runs[at]}}")
-  write_file("out/runs.json", "\{\"runs\": [{entries.join(", ")}]}")
-}
-
-fn folder_contents() -> List<Text?> {
-  [read_file("out/runs.json"), read_file("out/runs.csv")]
-    + List.filled_by(6, at => run_file(at + 1))
-}
-
-// A dry run and a real one both refuse the settings, and change no file.
-fn expect_refusal(message: Str) {
-  before = folder_contents()
-  for arguments in ["-n in out", "in out"] { expect run_command(arguments) == refused(message) }
-  expect folder_contents() == before
-}
-
-// A dry run prints what the real one does, and records nothing.
-fn expect_sweep(stdout: Str, count: Str) {
-  before = folder_contents()
-  expect run_command("-n in out") == warned(stdout, [], "{count} (dry run: nothing was written)")
-  expect folder_contents() == before
-  expect run_command("in out") == warned(stdout, [], count)
 }
 
 test "a parameter can start or stop being set, and the folder remembers its default" {
@@ -847,7 +802,7 @@ test "--digits rounds both tables, and the next command without it writes them i
 
       """
     expect run_command("-n --digits 3 in out").stdout == printed
-    expect run_command("--digits 3 in out") == warned(printed, [], "3 runs: 3 new, 0 earlier")
+    expect run_command("--digits 3 in out") == succeeded(printed, "3 runs: 3 new, 0 earlier")
     expect (read_file("out/runs.csv") else "").ends_with("3,run-0003.json,1,yes,0.3,3.16e11\n")
 
     write_file("in", "\{{pasted}, \"angle\": \{\"$vary\": [0, 45]}}")
@@ -897,11 +852,10 @@ test "--digits rounds earlier runs and defaults, but no string, run, file or bat
       `"label": {"$vary": ["0.123456", "v1.2345"], "$link": "a"}, `
         + `"position": [{"$vary": [14.9, -25], "$link": "a"}, 0]`,
     )
-    expect run_command("--digits 1 in out") == warned(
+    expect run_command("--digits 1 in out") == succeeded(
       "file           label       position[0]  softening\n"
         + "run-1234.json  \"0.123456\"  10           0.06\n"
         + "run-1235.json  v1.2345     -30          0.06\n",
-      [],
       "2 runs: 2 new, 0 earlier",
     )
     expect (read_file("out/runs.csv") else "").lines()[1..] == [
@@ -914,16 +868,17 @@ test "--digits rounds earlier runs and defaults, but no string, run, file or bat
 
 test "--digits leaves a warning's number in full" {
   with_tool(() => {
-    write_study(
+    write_with_rules(
       `"x": {"$vary": [0.30000000000000004, 3.14159265358979323846, 123456789012345675, 0.5]}`,
       `{"x": {"$in": [0.5, 2.718281828459045235360]}}`,
     )
-    expect run_command("--digits 17 in out") == warned(
-      "file           x\nrun-0001.json  0.30000000000000004\nrun-0002.json  3.1415926535897932\n"
-        + "run-0003.json  1.2345678901234568e17\n",
-      ["$exclude[0]: x is never 2.718281828459045235360"],
-      "3 runs: 3 new, 0 earlier; 1 excluded",
-    )
+    expect run_command("--digits 17 in out")
+      == succeeded(
+        "file           x\nrun-0001.json  0.30000000000000004\nrun-0002.json  3.1415926535897932\n"
+          + "run-0003.json  1.2345678901234568e17\n",
+        "3 runs: 3 new, 0 earlier; 1 excluded",
+        warnings: ["$exclude[0]: x is never 2.718281828459045235360"],
+      )
   })
 }
 
@@ -1351,11 +1306,12 @@ test "exclude without its $ gets a warning, and is still a parameter" {
   with_tool(() => {
     write_list([`{"angle": 0}`, `{"angle": 45}`])
     write_file("in", `{"angle": {"$vary": [0, 45]}, "exclude": [{"angle": 0}]}`)
-    expect run_command("in out") == warned(
-      "file           angle  exclude[0].angle\nrun-0003.json  0      0\nrun-0004.json  45     0\n",
-      ["exclude is a parameter: did you mean $exclude?"],
-      "2 runs: 2 new, 0 earlier",
-    )
+    expect run_command("in out")
+      == succeeded(
+        "file           angle  exclude[0].angle\nrun-0003.json  0      0\nrun-0004.json  45     0\n",
+        "2 runs: 2 new, 0 earlier",
+        warnings: ["exclude is a parameter: did you mean $exclude?"],
+      )
 
     // Earlier runs get no warning.
     write_file("in", `{"angle": 0}`)
@@ -1366,11 +1322,12 @@ test "exclude without its $ gets a warning, and is still a parameter" {
 test "vary without its $ gets a warning, in a dry run too" {
   with_tool(() => {
     write_file("in", `{"mass": {"$vary": [1, 2]}, "orbit": {"angle": {"vary": [0, 45]}}}`)
-    expect run_command("--dry-run in out") == warned(
-      "file           mass\nrun-0001.json  1\nrun-0002.json  2\n",
-      ["orbit.angle.vary is a parameter: did you mean $vary?"],
-      "2 runs: 2 new, 0 earlier (dry run: nothing was written)",
-    )
+    expect run_command("--dry-run in out")
+      == succeeded(
+        "file           mass\nrun-0001.json  1\nrun-0002.json  2\n",
+        "2 runs: 2 new, 0 earlier (dry run: nothing was written)",
+        warnings: ["orbit.angle.vary is a parameter: did you mean $vary?"],
+      )
   })
 }
 
