@@ -11,8 +11,8 @@ import server/scenarios {
 }
 import ./sketches { Default, Sketch, counts_as }
 import ./scenes/harness {
-  expect_refusal, expect_sweep, folder_contents, refused, run_file, succeeded, sweep, with_tool,
-  write_list, write_with_defaults, write_with_rules,
+  Listed, expect_refusal, expect_sweep, folder_contents, refused, run_file, succeeded, sweep,
+  with_tool, write_entries, write_list, write_with_defaults, write_with_rules,
 }
 
 with scenarios
@@ -33,7 +33,9 @@ test "a study grows, and only its new runs are written" {
       stderr: "4 runs: 2 new, 2 earlier\n",
     }
 
-    expect run_file(1) is none and run_file(2) == "edited"
+    expect run_file(2) == "edited"
+    expect folder_contents().keys()
+      == ["run-0002.json", "run-0003.json", "run-0004.json", "runs.csv", "runs.json"]
   })
 }
 
@@ -88,9 +90,7 @@ test "a study keeps its numbers as it's respelled, reordered, grown and shrunk" 
       write_file("in", sketches.source_of(version, edit rng, rules))
       outcome = run_command("in out")
       expect outcome.exit_code == 0
-      warnings = outcome.stderr.lines().filter_map(line => line.strip_prefix("sweep: warning: "))
-      expect warnings.map(warning => sketches.respell_warning(warning))
-        == sketches.warnings_of(version, rules)
+      expect_modeled_warnings(outcome, version, rules)
 
       earlier_count = numbered.size
       wanted = sketches.runs_of(version, rules)
@@ -111,6 +111,12 @@ test "a study keeps its numbers as it's respelled, reordered, grown and shrunk" 
   })
 }
 
+fn expect_modeled_warnings(outcome: CommandResult, study: Sketch, rules: [sketches.Rule]) {
+  warnings = outcome.stderr.lines().filter_map(line => line.strip_prefix("sweep: warning: "))
+  expect warnings.map(warning => sketches.respell_warning(warning))
+    == sketches.warnings_of(study, rules)
+}
+
 // The list and the table have just these runs, numbered from 1.
 fn expect_folder_has(numbered: [Sketch], wanted: [Sketch]) {
   listed = json.parse(read_file("out/runs.json") else "")
@@ -128,9 +134,9 @@ fn expect_folder_has(numbered: [Sketch], wanted: [Sketch]) {
 test "a dry run shows what a real one does, and writes nothing" {
   with_tool(() => {
     if each(true, false) { sweep("small out") }
-    before = (read_file("out/runs.json"), read_file("out/runs.csv"))
+    before = folder_contents()
     preview = run_command("--dry-run grown out")
-    expect (read_file("out/runs.json"), read_file("out/runs.csv")) == before and run_file(3) is none
+    expect folder_contents() == before
 
     real = run_command("grown out")
     expect preview == CommandResult {
@@ -237,9 +243,7 @@ test "a warning changes no run, number or file" {
     expect run_command("in out") == succeeded(quiet.stdout, quiet.stderr.trim(), warnings: [
       `$exclude[0]: model is never "thik"`,
     ])
-    for name in ["runs.json", "runs.csv", "run-0001.json", "run-0002.json", "run-0003.json"] {
-      expect read_file("out/{name}") == read_file("quiet/{name}")
-    }
+    expect folder_contents() == folder_contents("quiet")
   })
 }
 
@@ -294,18 +298,13 @@ test "a failed print gives the batch of the runs that were written, and they sta
 
 test "a failed print gives the earlier batches of just the pending runs that were written" {
   with_tool(() => {
-    write_file(
-      "out/runs.json",
-      `
-        {"runs": [
-          {"number": 1, "batch": 10, "pending": true, "settings": {"mass": 1}},
-          {"number": 2, "batch": 2, "pending": true, "settings": {"mass": 2}},
-          {"number": 3, "batch": 10, "pending": true, "settings": {"mass": 3}},
-          {"number": 4, "batch": 11, "settings": {"mass": 4}},
-          {"number": 5, "batch": 12, "pending": true, "settings": {"mass": 5}}
-        ]}
-        `,
-    )
+    write_entries([
+      Listed { number: 1, batch: 10, is_pending: true, settings: `{"mass": 1}` },
+      Listed { number: 2, batch: 2, is_pending: true, settings: `{"mass": 2}` },
+      Listed { number: 3, batch: 10, is_pending: true, settings: `{"mass": 3}` },
+      Listed { number: 4, batch: 11, settings: `{"mass": 4}` },
+      Listed { number: 5, batch: 12, is_pending: true, settings: `{"mass": 5}` },
+    ])
     (masses, count, batches) =
       each(("[1, 3, 4]", 2, "batch 10"), ("[1, 2, 3, 4, 6]", 4, "batches 2, 10, 13"))
     write_file("in", `{"mass": {"$vary": ` + masses + `}}`)
@@ -331,8 +330,7 @@ test "a file that isn't UTF-8 is one that needs correcting" {
 
 test "whatever bytes spoil a file, it's named and the exit code is 1" (damage: List<u8>) {
   with_tool(() => {
-    pending = `{"number": 1, "pending": true, "settings": {"mass": 1, "steps": 1}}`
-    write_file("out/runs.json", `{"runs": [` + pending + `]}`)
+    write_entries([Listed { number: 1, is_pending: true, settings: `{"mass": 1, "steps": 1}` }])
     name = each("small", "out/runs.json", "out/runs.csv", "out/run-0001.json")
     write_file(name, concat(["?", damage]))
     outcome = run_command("small out")
@@ -343,14 +341,14 @@ test "whatever bytes spoil a file, it's named and the exit code is 1" (damage: L
 test "the list of runs isn't taken for the settings" {
   with_tool(() => {
     sweep("small out")
-    before = read_file("out/runs.json")
+    before = folder_contents()
     expect run_command(each("out/runs.json out", "./out/runs.json out/", "-n out/runs.json out"))
       == CommandResult {
         exit_code: 2,
         stderr: "sweep: SETTINGS can't be the folder's runs.json, which is the list of runs\n",
       }
 
-    expect read_file("out/runs.json") == before and run_file(3) is none
+    expect folder_contents() == before
   })
 }
 
@@ -377,7 +375,7 @@ test "a list that's lost or out of date doesn't lead to numbers being used again
 test "a run that has dropped out of the list doesn't get a second number" {
   with_tool(() => {
     sweep("small out")
-    write_file("out/runs.json", `{"runs": [{"number": 2, "settings": {"mass": 2, "steps": 1}}]}`)
+    write_entries([Listed { number: 2, settings: `{"mass": 2, "steps": 1}` }])
 
     advice = "isn't in the list, so restore the latest runs.json, or move this file away"
     expect run_command("small out") == refused("out/run-0001.json: this run {advice}")
@@ -396,29 +394,23 @@ test "a folder is accepted exactly when its list has each run with a file or a r
   is_dry_run: Bool,
 ) {
   with_tool(() => {
-    var entries = List<Text>(), rows = "run,file,batch,in_study\n"
+    var entries = List<Listed>(), rows = "run,file,batch,in_study\n"
     for index, records in runs {
       number = first_number + 2 * index
       (file, settings) = (run_lists.file_name(number), "\{\"seed\": {number}}")
-      if records.in_list {
-        entries.push("\{\"number\": {number}, \"settings\": {settings}}")
-      }
-
+      if records.in_list { entries.push(Listed { number, settings }) }
       if records.as_file { write_file("out/{file}", settings) }
       if records.in_table { rows.add("{number},{file},0,no\n") }
     }
 
-    if not entries.is_empty() {
-      write_file("out/runs.json", "\{\"runs\": [{entries.join(",")}]}")
-    }
-
+    if not entries.is_empty() { write_entries(entries) }
     if runs.any(records => records.in_table) { write_file("out/runs.csv", rows) }
-    before = (read_file("out/runs.json"), read_file("out/runs.csv"))
+    before = folder_contents()
 
     is_whole = runs.all(records => records.in_list or not (records.as_file or records.in_table))
     outcome = run_command(if is_dry_run { "-n small out" } else { "small out" })
     expect outcome.exit_code == if is_whole { 0 } else { 1 }
-    expect is_whole or (read_file("out/runs.json"), read_file("out/runs.csv")) == before
+    expect is_whole or folder_contents() == before
   })
 }
 
@@ -433,10 +425,7 @@ test "someone else's runs.csv is left alone" {
 
 test "a pending run accepts only a file with its own values" {
   with_tool(() => {
-    write_file(
-      "out/runs.json",
-      `{"runs": [{"number": 7, "pending": true, "settings": {"mass": 2, "steps": 1}}]}`,
-    )
+    write_entries([Listed { number: 7, is_pending: true, settings: `{"mass": 2, "steps": 1}` }])
     not_text: List<u8> = [0xff]
     write_file(
       "out/run-0007.json",
@@ -591,8 +580,7 @@ test "a rule gets a warning for a value that only a default gives" {
 test "a pending run is written with its listed settings" {
   with_tool(() => {
     (listed, asked) = each((`{"a":1}`, `"a": 1, "gas": 0`), (`{"a":1,"gas":0}`, `"a": 1`))
-    entry = `{"number": 1, "pending": true, "settings": ` + listed + `}`
-    write_file("out/runs.json", `{"runs": [` + entry + `]}`)
+    write_entries([Listed { number: 1, is_pending: true, settings: listed }])
     write_with_defaults(`"gas": 0`, asked)
     expect_sweep("file\nrun-0001.json\n", "1 run: 1 new, 0 earlier")
     expect json.equals(run_file(1) else "", listed) and run_file(2) is none
@@ -692,9 +680,7 @@ test "a study keeps its numbers as parameters come and go, and defaults are adde
       new_count = numbered.size - earlier_count
       expect outcome.exit_code == 0
       expect outcome.stderr.contains(": {new_count} new, {wanted.size - new_count} earlier")
-      warnings = outcome.stderr.lines().filter_map(line => line.strip_prefix("sweep: warning: "))
-      expect warnings.map(warning => sketches.respell_warning(warning))
-        == sketches.warnings_of(version, rules)
+      expect_modeled_warnings(outcome, version, rules)
       expect_folder_has(numbered, wanted)
       expect_recorded(recorded)
       for index, run in numbered { expect sketches.run_in(run_file(index + 1) else "") == run }
@@ -845,8 +831,7 @@ test "--digits rounds halves away from zero, and only respells what it rounds" {
 test "--digits rounds earlier runs and defaults, but no string, run, file or batch" {
   with_tool(() => {
     old_settings = `{"label": "old", "position": [300, 0], "softening": 0.55}`
-    entry = `{"number": 1233, "batch": 14, "settings": ` + old_settings + `}`
-    write_file("out/runs.json", `{"runs": [` + entry + `]}`)
+    write_entries([Listed { number: 1233, batch: 14, settings: old_settings }])
     write_with_defaults(
       `"softening": 0.0625`,
       `"label": {"$vary": ["0.123456", "v1.2345"], "$link": "a"}, `
@@ -1093,10 +1078,10 @@ table EditedCell | text: Str {
 
 fn EditedTable.write(self) {
   defaults = if @has_default { `"gas.share": 0` } else { "" }
+  first = `{"steps": 1, "disk": {"at": [0]}}`
   second = if @has_second_run { `{"x,y": 1, "H.alpha": 1, "batch": 1, "steps": 1}` } else { `{}` }
-  runs = `{"number": 1, "settings": {"steps": 1, "disk": {"at": [0]}}}, `
-    + "\{\"number\": 2, \"settings\": {second}}"
-  write_file("out/runs.json", "\{\"defaults\": \{{defaults}}, \"runs\": [{runs}]}")
+  runs = [Listed { number: 1, settings: first }, Listed { number: 2, settings: second }]
+  write_entries(runs, defaults)
   write_with_defaults(`"spin": 0, ` + defaults, `"spin": 1`)
 
   var saved: Text = if @is_from_spreadsheet { "\u{feff}" } else { "" }

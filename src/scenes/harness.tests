@@ -1,6 +1,7 @@
 // What the scenes share. A scene is a test that runs the real main on a simulated machine. These
 // helpers take its settings to be the file `in`, and its folder to be `out`.
-import server/scenarios { CommandResult, read_file, run_command, write_file }
+import io
+import server/scenarios { CommandResult, read_file, read_file_bytes, run_command, write_file }
 import ../main
 import ../run_lists
 
@@ -22,17 +23,35 @@ pub fn write_with_defaults(defaults: Str, parameters: Str) {
   write_file("in", "\{\"$defaults\": \{{defaults}}, {parameters}}")
 }
 
+// A run as someone would list it by hand.
+pub data Listed { number: Int, batch: Int? = none, is_pending: Bool = false, settings: Text }
+
+fn Listed.source(self) -> Text {
+  var source = "\{\"number\": {@number}, "
+  if @batch is some(batch) { source.add("\"batch\": {batch}, ") }
+  if @is_pending { source.add(`"pending": true, `) }
+  source + "\"settings\": {@settings}}"
+}
+
+pub fn write_entries(runs: [Listed], defaults: Str? = none) {
+  var source = "\{"
+  if defaults is some(members) { source.add("\"defaults\": \{{members}}, ") }
+  source.add("\"runs\": [{runs.map(run => run.source()).join(", ")}]}")
+  write_file("out/runs.json", source)
+}
+
 // Lists these settings as written runs, numbered from 1.
 pub fn write_list(runs: [Str]) {
-  entries = List.filled_by(runs.size, at => "\{\"number\": {at + 1}, \"settings\": {runs[at]}}")
-  write_file("out/runs.json", "\{\"runs\": [{entries.join(", ")}]}")
+  write_entries(List.filled_by(runs.size, at => Listed { number: at + 1, settings: runs[at] }))
 }
 
 pub fn run_file(number: Size) -> Text? { read_file("out/{run_lists.file_name(number)}") }
 
-pub fn folder_contents() -> List<Text?> {
-  [read_file("out/runs.json"), read_file("out/runs.csv")]
-    + List.filled_by(6, at => run_file(at + 1))
+// Returns every file by its name, except for runs.lock, which even a refused command may leave.
+pub fn folder_contents(folder: Str = "out") -> Map<Text, List<u8>> {
+  names = io.list_names("./{folder}") catch io.Error { reason: :missing, .. } { return Map() }
+  kept = names.filter(name => name != "runs.lock")
+  Map.of(kept, name => (name, read_file_bytes("{folder}/{name}") else panic("not a file")))
 }
 
 pub fn succeeded(stdout: Str, summary: Str, warnings: [Str] = []) -> CommandResult {
