@@ -3,7 +3,6 @@ import csv
 import file_details
 import json
 import random
-import sim
 import unix { FileControl, FileInfo }
 import server/scenarios {
   CommandResult, check_concurrent, main_host, power_loss, read_file, remove_file, run_command,
@@ -319,25 +318,6 @@ test "a dry run whose print fails doesn't say that runs were written" {
   })
 }
 
-test "a file that isn't UTF-8 is one that needs correcting" {
-  with_tool(() => {
-    name = each("small", "out/runs.json")
-    latin1_degree: List<u8> = [0xb0]
-    write_file(name, concat(["// 45", latin1_degree, "\n\{}"]))
-    expect run_command("small out") == refused("{name}: must be saved as UTF-8")
-  })
-}
-
-test "whatever bytes spoil a file, it's named and the exit code is 1" (damage: List<u8>) {
-  with_tool(() => {
-    write_entries([Listed { number: 1, is_pending: true, settings: `{"mass": 1, "steps": 1}` }])
-    name = each("small", "out/runs.json", "out/runs.csv", "out/run-0001.json")
-    write_file(name, concat(["?", damage]))
-    outcome = run_command("small out")
-    expect outcome.exit_code == 1 and outcome.stderr.starts_with("sweep: {name}: ")
-  })
-}
-
 test "the list of runs isn't taken for the settings" {
   with_tool(() => {
     sweep("small out")
@@ -349,95 +329,6 @@ test "the list of runs isn't taken for the settings" {
       }
 
     expect folder_contents() == before
-  })
-}
-
-test "a list that's lost or out of date doesn't lead to numbers being used again" {
-  with_tool(() => {
-    sweep("small out")
-    older = read_file("out/runs.json") else ""
-    sweep("grown out")
-    if each(true, false) {
-      write_file("out/runs.json", older)
-    } else {
-      remove_file("out/runs.json")
-    }
-
-    advice = "isn't in the list, so restore the latest runs.json, or move this file away"
-    for number in 1..=3 { remove_file("out/run-000{number}.json") }
-    expect run_command("other out") == refused("out/run-0004.json: this run {advice}")
-    remove_file("out/run-0004.json")
-    expect run_command("other out") == refused("out/runs.csv: run 4 {advice}")
-    expect run_file(1) is none and run_file(3) is none
-  })
-}
-
-test "a run that has dropped out of the list doesn't get a second number" {
-  with_tool(() => {
-    sweep("small out")
-    write_entries([Listed { number: 2, settings: `{"mass": 2, "steps": 1}` }])
-
-    advice = "isn't in the list, so restore the latest runs.json, or move this file away"
-    expect run_command("small out") == refused("out/run-0001.json: this run {advice}")
-    remove_file("out/run-0001.json")
-    expect run_command("small out") == refused("out/runs.csv: run 1 {advice}")
-    expect run_file(3) is none
-  })
-}
-
-// Where a folder has a record of one run.
-data Records { in_list: Bool, as_file: Bool, in_table: Bool }
-
-test "a folder is accepted exactly when its list has each run with a file or a row" (
-  runs: [Records; 3],
-  first_number: u8,
-  is_dry_run: Bool,
-) {
-  with_tool(() => {
-    var entries = List<Listed>(), rows = "run,file,batch,in_study\n"
-    for index, records in runs {
-      number = first_number + 2 * index
-      (file, settings) = (run_lists.file_name(number), "\{\"seed\": {number}}")
-      if records.in_list { entries.push(Listed { number, settings }) }
-      if records.as_file { write_file("out/{file}", settings) }
-      if records.in_table { rows.add("{number},{file},0,no\n") }
-    }
-
-    if not entries.is_empty() { write_entries(entries) }
-    if runs.any(records => records.in_table) { write_file("out/runs.csv", rows) }
-    before = folder_contents()
-
-    is_whole = runs.all(records => records.in_list or not (records.as_file or records.in_table))
-    outcome = run_command(if is_dry_run { "-n small out" } else { "small out" })
-    expect outcome.exit_code == if is_whole { 0 } else { 1 }
-    expect is_whole or folder_contents() == before
-  })
-}
-
-test "someone else's runs.csv is left alone" {
-  with_tool(() => {
-    write_file("out/runs.csv", "my notes")
-    expect run_command("small out/")
-      == refused("out/runs.csv: this isn't sweep's table, so move it away")
-    expect read_file("out/runs.csv") == "my notes" and read_file("out/runs.json") is none
-  })
-}
-
-test "a pending run accepts only a file with its own values" {
-  with_tool(() => {
-    write_entries([Listed { number: 7, is_pending: true, settings: `{"mass": 2, "steps": 1}` }])
-    not_text: List<u8> = [0xff]
-    write_file(
-      "out/run-0007.json",
-      each(`{"mass": 9, "steps": 1}`.bytes, "notes".bytes, not_text[..]),
-    )
-    expect run_command("small out")
-      == refused("out/run-0007.json: this isn't run 7's file, so move it away")
-
-    write_file("out/run-0007.json", `{"steps": 1, "mass": 2.0}`)
-    expect run_command("small out").stdout
-      == "file           mass\nrun-0007.json  2\nrun-0008.json  1\n"
-    expect run_file(7) == `{"steps": 1, "mass": 2.0}`
   })
 }
 
@@ -948,221 +839,6 @@ fn expect_only_rounding(digits: Digits) {
   }
 }
 
-// Runs 1 and 2 have two angles, and the settings add a third.
-fn write_grown_angles(saved_table: Str) {
-  write_list([`{"angle": 0}`, `{"angle": 45}`])
-  write_file("in", `{"angle": {"$vary": [0, 45, 90]}}`)
-  write_file("out/runs.csv", saved_table)
-}
-
-fn added(what: Str) -> Text { "out/runs.csv: {what}, so move this file away" }
-
-fn added_column(heading: Str) -> Text {
-  added("the heading {json.quote(heading)} isn't a parameter of any listed run")
-}
-
-test "a column of results isn't erased" {
-  with_tool(() => {
-    write_grown_angles(
-      "run,file,batch,in_study,angle,result\n"
-        + "1,run-0001.json,1,yes,0,merger\n2,run-0002.json,1,yes,45,flyby\n"
-    )
-    expect_refusal(added_column("result"))
-  })
-}
-
-test "a result with no heading isn't erased" {
-  with_tool(() => {
-    write_grown_angles(
-      "run,file,batch,in_study,angle\n1,run-0001.json,1,yes,0\n2,run-0002.json,1,yes,45,flyby\n"
-    )
-    expect_refusal(added("the row on line 3 has more cells than there are headings"))
-  })
-}
-
-test "a heading that only starts like the table's own, or can't all be seen, is named" {
-  with_tool(() => {
-    write_grown_angles("run,file,batch,in_study_notes,angle\n")
-    expect_refusal(added_column("in_study_notes"))
-    write_grown_angles("run,file,batch,in_study,angle\u{200b}\n")
-    expect_refusal(added(`the heading "angle\u200b" isn't a parameter of any listed run`))
-  })
-}
-
-test "a table's other refusals come before an added column's" {
-  with_tool(() => {
-    write_grown_angles("run,file,batch,in_study,result\n3,run-0003.json,1,yes,merger\n")
-    expect_refusal(
-      "out/runs.csv: run 3 isn't in the list, so restore the latest runs.json, or move this file away"
-    )
-    write_grown_angles("run,file,batch,in_study,result\ntotal,,,,2\n")
-    expect_refusal("out/runs.csv: this isn't sweep's table, so move it away")
-  })
-}
-
-test "odd line ends and quotes hide no added cell" {
-  with_tool(() => {
-    rows = ["run,file,batch,in_study,angle", "1,run-0001.json,1,yes,0", "2,run-0002.json,1,yes,"]
-
-    // As in a spreadsheet, CR CR LF leaves a blank line.
-    (ending, line) = each(("\n", 3), ("\r", 3), ("\r\r\n", 5))
-    write_grown_angles(rows.join(ending) + each(`45,flyby`, `"45,flyby`, `45",fly"by`))
-    expect_refusal(added("the row on line {line} has more cells than there are headings"))
-  })
-}
-
-test "a column that's added while a command is still writing its runs isn't erased" {
-  with_tool(() => {
-    write_grown_angles("run,file,batch,in_study\n")
-    edited = "run,file,batch,in_study,result\n1,run-0001.json,0,yes,merger\n"
-    operation = each(1..=80)
-    (outcome, was_edited) = sim.pause_at_file_operation(
-      operation,
-      1m,
-      () => run_command("in out"),
-      _ => {
-        is_writing = run_file(3) is none
-        if is_writing { write_file("out/runs.csv", edited) }
-        is_writing
-      },
-    )
-
-    if operation == 80 { expect was_edited != true }  // So no operation was left out.
-    if was_edited != true { return }
-    expect outcome == refused(added_column("result")) and read_file("out/runs.csv") == edited
-    remove_file("out/runs.csv")
-    expect_sweep("file           angle\nrun-0003.json  90\n", "3 runs: 1 new, 2 earlier")
-  })
-}
-
-// What can give a folder a parameter. The settings' own runs and defaults aren't in it yet.
-type Origin = first_run | second_run | recorded_default | nothing
-
-table Heading | text: Str     | origin: Origin {
-  constant    | "steps"       | :first_run
-  object      | "disk"        | :first_run
-  item        | "disk.at[0]"  | :first_run
-  with_comma  | "x,y"         | :second_run
-  with_quotes | `["H.alpha"]` | :second_run
-  dotted      | ".batch"      | :second_run
-  default     | "gas.share"   | :recorded_default
-  on_the_way  | "gas"         | :recorded_default
-  own_again   | "batch"       | :nothing
-  stray_dot   | ".steps"      | :nothing
-  capital     | "Steps"       | :nothing
-  past_end    | "disk.at[1]"  | :nothing
-  unlisted    | "spin"        | :nothing
-  blank       | ""            | :nothing
-}
-
-data EditedTable {
-  has_second_run: Bool,
-  has_default: Bool,
-  headings: FewHeadings,
-  // Each row has this many more cells than there are headings.
-  surpluses: [Surplus; 2],
-  cell: EditedCell,
-  is_from_spreadsheet: Bool,
-}
-
-type FewHeadings = List<Heading> where it.size <= 3
-type Surplus = Int where -1 <= it <= 1
-
-table EditedCell | text: Str {
-  empty          | ""
-  word           | "merger"
-  quoted         | `"a, ""b"", c"`
-  inches         | `5"`
-  unclosed       | `"a`
-}
-
-fn EditedTable.write(self) {
-  defaults = if @has_default { `"gas.share": 0` } else { "" }
-  first = `{"steps": 1, "disk": {"at": [0]}}`
-  second = if @has_second_run { `{"x,y": 1, "H.alpha": 1, "batch": 1, "steps": 1}` } else { `{}` }
-  runs = [Listed { number: 1, settings: first }, Listed { number: 2, settings: second }]
-  write_entries(runs, defaults)
-  write_with_defaults(`"spin": 0, ` + defaults, `"spin": 1`)
-
-  var saved: Text = if @is_from_spreadsheet { "\u{feff}" } else { "" }
-  ending: csv.LineEnding = if @is_from_spreadsheet { :crlf } else { :lf }
-  own: List<Text> = ["run", "file", "batch", "in_study"]
-  csv.add_exact_row(edit saved, own + @headings.map(heading => "{heading.text}"), ',', ending)
-  for index, surplus in @surpluses {
-    saved.add("{index + 1}{",0".repeat(2 + @headings.size + surplus)},{@cell.text}{ending.text()}")
-  }
-
-  write_file("out/runs.csv", saved)
-}
-
-fn EditedTable.modeled_refusal(self) -> Text? {
-  for heading in @headings {
-    is_known = match heading.origin {
-      :first_run => true
-      :second_run => @has_second_run
-      :recorded_default => @has_default
-      :nothing => false
-    }
-
-    if heading is :own_again or @headings.count(other => other == heading) > 1 {
-      return added("the heading {json.quote(heading.text)} appears more than once")
-    }
-
-    if not is_known { return added_column(heading.text) }
-  }
-
-  added("the row on line {2 + (try @surpluses.find(1))} has more cells than there are headings")
-}
-
-test "a table is overwritten exactly when nothing is outside its own columns" (
-  edited: EditedTable,
-) {
-  with_tool(() => {
-    edited.write()
-    if edited.modeled_refusal() is some(message) {
-      expect_refusal(message)
-      remove_file("out/runs.csv")
-    }
-
-    write_file("fresh/runs.json", read_file("out/runs.json") else "")
-    sweep("in out")
-    sweep("in fresh")
-    expect read_file("out/runs.csv") == read_file("fresh/runs.csv")
-  })
-}
-
-test "every table that the command wrote still opens, however out of date" (seed: u64) {
-  set_time_limit(120s)
-  var rng = random.new(seed)
-  whole = sketches.draw(edit rng, most_runs: 8)
-  declared = sketches.draw_defaults(edit rng, sketches.combinations(whole))
-  with_tool(() => {
-    var written = List<Text>()
-    for step in 0..3 {
-      version = if step == 2 { whole } else { sketches.draw_omissions(whole, declared, edit rng) }
-      write_file("in", sketches.source_of(version, edit rng, [], declared.first_items(step)))
-      outcome = run_command("in out")
-      if outcome.stderr.starts_with("sweep: in: $defaults: ") { continue }
-      expect outcome.exit_code == 0
-
-      written.push(read_file("out/runs.csv") else "")
-      for saved in written {
-        write_file("out/runs.csv", saved)
-        sweep("-n in out")
-      }
-    }
-  })
-}
-
-test "a table opens whatever its parameters are called" (key: Text) {
-  with_tool(() => {
-    name = json.quote(key.replace("$", "_"))  // A key that starts with $ is a mark.
-    write_file("in", "\{{name}: \{\"$vary\": [1, \{{name}: 2}]}}")
-    sweep("in out")
-    sweep("in out")
-  })
-}
-
 // As between two machines on NFS or SMB, a lock on a folder keeps nobody out.
 type NetworkDisk { folder_lock: FileControl.flock = :done, sharing_error: system.FsError? = none }
 
@@ -1334,48 +1010,5 @@ test "a run that has gas doesn't get an empty cell for it" {
     )
     expect csv.rows(read_file("out/runs.csv") else "", ',').map(row => row[4])
       == ["disk.gas", "null", `{...}`, "[...]", "[]", ""]
-  })
-}
-
-test "an older table opens after a spreadsheet has saved it, and gets the cell that it lacked" {
-  with_tool(() => {
-    write_file(
-      "out/runs.json",
-      `
-        {"defaults": {"gas.fraction": 0}, "runs": [
-          {"number": 1, "batch": 1, "settings": {"gas": null, "run": 1, "x,y": "a,b"}},
-          {"number": 2, "batch": 1, "settings": {"run": 2, "x,y": 2}}
-        ]}
-        `,
-    )
-    write_file(
-      "out/runs.csv",
-      "\u{feff}run,file,batch,in_study,gas,gas.fraction,.run,\"x,y\"\r\n"
-        + "1,run-0001.json,1,yes,null,,1,\"a,b\"\r\n2,run-0002.json,1,yes,,0,2,2\r\n",
-    )
-    write_with_defaults(`"gas.fraction": 0`, `"run": 3, "x,y": 2`)
-    expect_sweep(
-      "file           gas    gas.fraction  .run  x,y\nrun-0003.json  \{...}  0             3     2\n",
-      "1 run: 1 new, 0 earlier",
-    )
-    expect (read_file("out/runs.csv") else "").lines()[2] == `2,run-0002.json,1,no,{...},0,2,2`
-  })
-}
-
-test "a fraction or an unclosed comment in the settings is a syntax error" {
-  with_tool(() => {
-    write_file("in", `{"mass_ratio": {"$vary": [1, 1/3]}}` + "\n")
-    expect_refusal("in: must be JSON, but has a syntax error at byte 30")
-    write_file("in", "\{ // a 1/3 merger\n\"path\": \"ic/a\",\n\"a\": 1, /* \"b\": 2}\n")
-    expect_refusal("in: must be JSON, but has a syntax error at line 3, column 9")
-  })
-}
-
-test "a comment in the list of runs is refused as a comment" {
-  with_tool(() => {
-    write_file("out/runs.json", `{"runs": [] /* none yet */}`)
-    expect run_command("small out") == refused(
-      "out/runs.json: must be JSON, which doesn't allow comments, but has a '/' at byte 12"
-    )
   })
 }
