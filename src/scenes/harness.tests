@@ -15,6 +15,9 @@ pub fn with_tool(scene: fn()) {
   })
 }
 
+// The parameters of `small`, and a new one.
+pub const with_gas = `"steps": 1, "mass": {"$vary": [1, 2]}, "gas": {"$vary": [0, 1]}`
+
 pub fn write_with_rules(parameters: Str, rules: Str) {
   write_file("in", "\{{parameters}, \"$exclude\": [{rules}]}")
 }
