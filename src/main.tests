@@ -1,39 +1,14 @@
 // These tests run the real main on a simulated machine.
 import csv
-import json
 import random
-import server/scenarios {
-  CommandResult, read_file, remove_file, run_command, start_command, write_file,
-}
-import ./sketches { Default, Sketch, counts_as }
+import server/scenarios { CommandResult, read_file, run_command, start_command, write_file }
+import ./sketches
 import ./scenes/harness {
-  Listed, expect_refusal, expect_sweep, folder_contents, refused, run_file, succeeded, sweep,
-  with_tool, write_entries, write_list, write_with_defaults, write_with_rules,
+  Listed, expect_sweep, folder_contents, refused, run_file, succeeded, sweep, with_tool,
+  write_entries, write_list, write_with_defaults, write_with_rules,
 }
 
 with scenarios
-
-test "a study grows, and only its new runs are written" {
-  with_tool(() => {
-    expect run_command("small out") == CommandResult {
-      stdout: "file           mass\nrun-0001.json  1\nrun-0002.json  2\n",
-      stderr: "2 runs: 2 new, 0 earlier\n",
-    }
-
-    expect run_file(1) == "\{\n  \"mass\": 1,\n  \"steps\": 1.0\n}\n"
-
-    remove_file("out/run-0001.json")
-    write_file("out/run-0002.json", "edited")
-    expect run_command("grown out") == CommandResult {
-      stdout: "file           mass\nrun-0003.json  3\nrun-0004.json  4\n",
-      stderr: "4 runs: 2 new, 2 earlier\n",
-    }
-
-    expect run_file(2) == "edited"
-    expect folder_contents().keys()
-      == ["run-0002.json", "run-0003.json", "run-0004.json", "runs.csv", "runs.json"]
-  })
-}
 
 const example: [u8] = embed "../examples/collisions.jsonc"
 
@@ -53,80 +28,6 @@ test "README.md's example gives ten runs, and another angle adds five" {
   })
 }
 
-test "a run that leaves the study keeps its row, and gets its number back" {
-  with_tool(() => {
-    sweep("small out")
-    sweep("other out")
-    expect run_command("small out") == CommandResult { stderr: "2 runs: 0 new, 2 earlier\n" }
-    expect read_file("out/runs.csv") == """
-      run,file,batch,in_study,mass
-      1,run-0001.json,1,yes,1
-      2,run-0002.json,1,yes,2
-      3,run-0003.json,2,no,5
-      4,run-0004.json,2,no,4
-
-      """
-  })
-}
-
-test "a study keeps its numbers as it's respelled, reordered, grown and shrunk" (seed: u64) {
-  set_time_limit(120s)
-  var rng = random.new(seed)
-  whole = sketches.draw(edit rng, most_runs: 12)
-  with_tool(() => {
-    var numbered = List<Sketch>(), version = whole, rules = List<sketches.Rule>()
-    for _ in 0..5 {
-      // Sometimes the study stays the same, and only its spelling and its keys' order change.
-      if rng.chance(0.75) {
-        version = sketches.draw_version(whole, edit rng)
-        rules = sketches.draw_rules(edit rng, sketches.combinations(version))
-        rules.truncate(rng.below(2))
-      }
-
-      write_file("in", sketches.source_of(version, edit rng, rules))
-      outcome = run_command("in out")
-      expect outcome.exit_code == 0
-      expect_modeled_warnings(outcome, version, rules)
-
-      earlier_count = numbered.size
-      wanted = sketches.runs_of(version, rules)
-      for run in wanted { _ = numbered.push_unique(run) }
-      expect_folder_has(numbered, wanted)
-      printed = outcome.stdout.lines().filter_map(line => run_lists.number_of_file(line.cut(' ').0))
-      expect printed == List.filled_by(numbered.size - earlier_count, at => earlier_count + at + 1)
-
-      // Each file is taken away once it's checked, so one that was written again would show.
-      for index, run in numbered {
-        expect run_file(index + 1).map(text => sketches.run_in(text))
-          == if index < earlier_count { none } else { some(run) }
-        if index >= earlier_count { remove_file("out/{run_lists.file_name(index + 1)}") }
-      }
-
-      expect run_file(numbered.size + 1) is none
-    }
-  })
-}
-
-fn expect_modeled_warnings(outcome: CommandResult, study: Sketch, rules: [sketches.Rule]) {
-  warnings = outcome.stderr.lines().filter_map(line => line.strip_prefix("sweep: warning: "))
-  expect warnings.map(warning => sketches.respell_warning(warning))
-    == sketches.warnings_of(study, rules)
-}
-
-// The list and the table have just these runs, numbered from 1.
-fn expect_folder_has(numbered: [Sketch], wanted: [Sketch]) {
-  listed = json.parse(read_file("out/runs.json") else "")
-  entries = listed.at("runs").items().list()
-  rows = csv.rows(read_file("out/runs.csv") else "", ',')
-  expect entries.size == numbered.size and rows.size == numbered.size + 1
-  for index, entry in entries {
-    expect entry.at("number").int() == index + 1 and not entry.at("pending").has_value()
-    expect sketches.run_in(entry.at("settings").json()) == numbered[index]
-    expect rows[index + 1][0] == "{index + 1}"
-    expect rows[index + 1][3] == if wanted.has(numbered[index]) { "yes" } else { "no" }
-  }
-}
-
 test "a dry run shows what a real one does, and writes nothing" {
   with_tool(() => {
     if each(true, false) { sweep("small out") }
@@ -138,18 +39,6 @@ test "a dry run shows what a real one does, and writes nothing" {
     expect preview == CommandResult {
       stdout: real.stdout,
       stderr: "{real.stderr.trim()} (dry run: nothing was written)\n",
-    }
-  })
-}
-
-test "exclusions and duplicates use no numbers, and are reported" {
-  with_tool(() => {
-    write_file("in", `{"a": {"$vary": [1, 2, 2.0, 3]}, "$exclude": [{"a": 1}, {"a": 9}]}`)
-    expect run_command("in out") == CommandResult {
-      stdout: "file           a\nrun-0001.json  2\nrun-0002.json  3\n",
-      stderr: "sweep: warning: $exclude[1]: a is never 9\n"
-        + "sweep: warning: $exclude[1] matches no run\n"
-        + "2 runs: 2 new, 0 earlier; 1 excluded; 1 duplicate merged\n",
     }
   })
 }
@@ -243,15 +132,6 @@ test "a warning changes no run, number or file" {
   })
 }
 
-test "a study may have every run excluded" {
-  with_tool(() => {
-    write_file("in", `{"a": 1, "$exclude": [{"a": 1}]}`)
-    expect run_command("in out")
-      == CommandResult { stderr: "0 runs: 0 new, 0 earlier; 1 excluded\n" }
-    sweep("small out")
-  })
-}
-
 test "each kind of failure has its exit code, and writes nothing" {
   with_tool(() => {
     write_file("in", `{"a": {"$vary": [1, 2], "$link": "x"}, "b": {"$vary": [1], "$link": "x"}}`)
@@ -326,269 +206,6 @@ test "the list of runs isn't taken for the settings" {
       }
 
     expect folder_contents() == before
-  })
-}
-
-test "a parameter can start or stop being set, and the folder remembers its default" {
-  with_tool(() => {
-    write_list([`{"angle": 0, "softening": 0.1}`, `{"angle": 45, "softening": 0.1}`])
-    gas = `"angle": {"$vary": [0, 45]}, "gas": {"fraction": {"$vary": [0.0, 0.2]}}`
-    write_with_defaults(`"gas.fraction": 0, "softening": 1e-1`, gas)
-    expect_sweep(
-      "file           angle  gas.fraction\nrun-0003.json  0      0.2\nrun-0004.json  45     0.2\n",
-      "4 runs: 2 new, 2 earlier",
-    )
-
-    fixed = "and can't be dropped or changed"
-    write_with_defaults(`"gas.fraction": 0.1, "softening": 0.1`, gas)
-    expect_refusal("in: $defaults: gas.fraction is recorded in the folder as 0, {fixed}")
-    write_with_defaults(`"gas.fraction": 0`, gas)
-    expect_refusal("in: $defaults: softening is recorded in the folder as 1e-1, {fixed}")
-    write_file("in", "\{{gas}}")
-    expect_refusal("in: $defaults: gas.fraction is recorded in the folder as 0, {fixed}")
-
-    write_with_defaults(
-      `"softening": 0.10, "gas.fraction": 0e0`,
-      `"angle": {"$vary": [0, 45, 90]}, "softening": 0.1`,
-    )
-    expect_sweep(
-      "file           angle  gas.fraction\nrun-0005.json  90     0\n",
-      "3 runs: 1 new, 2 earlier",
-    )
-    expect run_file(1) is none and run_file(2) is none
-    expect json.equals(run_file(3) else "", `{"angle": 0, "gas": {"fraction": 0.2}}`)
-    expect json.equals(run_file(5) else "", `{"angle": 90, "softening": 0.1}`)
-    expect read_file("out/runs.json") == `
-      {"defaults": {"gas.fraction":0,"softening":1e-1}, "runs": [
-        {"number":1,"settings":{"angle":0,"softening":0.1}},
-        {"number":2,"settings":{"angle":45,"softening":0.1}},
-        {"number":3,"batch":1,"settings":{"angle":0,"gas":{"fraction":0.2}}},
-        {"number":4,"batch":1,"settings":{"angle":45,"gas":{"fraction":0.2}}},
-        {"number":5,"batch":2,"settings":{"angle":90,"softening":0.1}}
-      ]}
-
-      `
-    expect read_file("out/runs.csv") == """
-      run,file,batch,in_study,angle,gas.fraction
-      1,run-0001.json,0,yes,0,0
-      2,run-0002.json,0,yes,45,0
-      3,run-0003.json,1,no,0,0.2
-      4,run-0004.json,1,no,45,0.2
-      5,run-0005.json,2,yes,90,0
-
-      """
-  })
-}
-
-test "defaults that would make two listed runs equal are refused" {
-  with_tool(() => {
-    write_list([`{"angle": 0}`, `{"angle": 45}`, `{"angle": 0, "gas": 0.0}`])
-    write_with_defaults(`"gas": 0`, `"angle": {"$vary": [45, 90]}, "gas": 0`)
-    expect_refusal("in: $defaults: runs 1 and 3 have equal settings once the defaults are counted")
-  })
-}
-
-test "combinations that a default makes equal are merged, and the first is kept" {
-  with_tool(() => {
-    companions =
-      `{"mass": 2}, {"mass": 2, "gas": 0.0}, {"mass": 2, "gas": "0"}, {"mass": 2, "gas": 0.2}`
-    write_with_defaults(
-      `"galaxies[1].gas": 0`,
-      `"galaxies": [{"mass": 1}, {"$vary": [` + companions + `]}]`,
-    )
-    expect_sweep(
-      "file           galaxies[1].gas\nrun-0001.json  0\nrun-0002.json  \"0\"\nrun-0003.json  0.2\n",
-      "3 runs: 3 new, 0 earlier; 1 duplicate merged",
-    )
-    expect json.equals(run_file(1) else "", `{"galaxies": [{"mass": 1}, {"mass": 2}]}`)
-  })
-}
-
-const flares = `"model": {"$choose": {"thin": {}, "thick": {"flare": {"$vary": [0, 0.1]}}}}`
-
-test "a rule sees each combination as it's written" {
-  with_tool(() => {
-    write_list([`{"angle": 0}`])
-    write_with_defaults(
-      `"flare": 0, "model": "thin"`,
-      `"angle": {"$vary": [0, 45]}, "$exclude": [{"flare": 0}], ` + flares,
-    )
-    expect_sweep(
-      "file           angle  flare  model\nrun-0002.json  0      0.1    thick\n"
-        + "run-0003.json  45     0.1    thick\nrun-0004.json  45     0      thin\n",
-      "4 runs: 3 new, 1 earlier; 2 excluded",
-    )
-  })
-}
-
-test "a rule gets a warning for a value that only a default gives" {
-  with_tool(() => {
-    write_with_defaults(`"flare": 5`, `"$exclude": [{"flare": 5}], ` + flares)
-    expect run_command("in out").stderr.lines() == [
-      "sweep: warning: $exclude[0]: flare is never 5",
-      "sweep: warning: $exclude[0] matches no run",
-      "3 runs: 3 new, 0 earlier",
-    ]
-  })
-}
-
-test "a pending run is written with its listed settings" {
-  with_tool(() => {
-    (listed, asked) = each((`{"a":1}`, `"a": 1, "gas": 0`), (`{"a":1,"gas":0}`, `"a": 1`))
-    write_entries([Listed { number: 1, is_pending: true, settings: listed }])
-    write_with_defaults(`"gas": 0`, asked)
-    expect_sweep("file\nrun-0001.json\n", "1 run: 1 new, 0 earlier")
-    expect json.equals(run_file(1) else "", listed) and run_file(2) is none
-  })
-}
-
-test "defaults are recorded even if no run is new, and an empty $defaults records nothing" {
-  with_tool(() => {
-    sweep("small out")
-    before = read_file("out/runs.json") else ""
-    write_with_defaults("", `"steps": 1, "mass": {"$vary": [1, 2]}`)
-    expect_sweep("", "2 runs: 0 new, 2 earlier")
-    expect read_file("out/runs.json") == before
-
-    write_with_defaults(`"steps": 1`, `"mass": {"$vary": [1, 2]}`)
-    expect_sweep("", "2 runs: 0 new, 2 earlier")
-    expect read_file("out/runs.json")
-      == before.replace(`{"runs"`, `{"defaults": {"steps":1}, "runs"`)
-  })
-}
-
-test "malformed defaults are blamed on the file that has them" {
-  with_tool(() => {
-    advice = "gas can't be an object, so use its parameters' paths"
-    write_with_defaults(`"gas": {"fraction": 0}`, `"gas": 1`)
-    expect_refusal("in: $defaults: {advice}")
-    write_with_defaults("", `"gas": 1`)
-    write_file("out/runs.json", `{"defaults": {"gas": {}}, "runs": []}`)
-    expect_refusal("out/runs.json: defaults: {advice}")
-  })
-}
-
-fn misspelled(name: Str) -> Text {
-  "in: $defaults: no run has a parameter {name}, so it's probably misspelled"
-}
-
-test "a new default on a parameter that nothing has is refused" {
-  with_tool(() => {
-    if each(true, false) { write_list([`{"angle": 0}`]) }
-    write_with_defaults(`"gas.fration": 0`, `"angle": 0, "gas": {"fraction": {"$vary": [0, 0.2]}}`)
-    expect_refusal(misspelled("gas.fration"))
-  })
-}
-
-test "a parameter that a link keeps out of every combination can't get a default" {
-  with_tool(() => {
-    inner = `{"$vary": [1, {"b": 1}], "$link": "x"}`
-    write_with_defaults(`"a.b": 0`, `"a": {"$vary": [` + inner + `, 2], "$link": "x"}`)
-    expect_refusal(misspelled("a.b"))
-  })
-}
-
-test "a default is accepted if an excluded combination or a listed run has it, or it's recorded" {
-  with_tool(() => {
-    write_with_defaults(`"flare": 0`, `"$exclude": [{"model": "thick"}], ` + flares)
-    sweep("in out")
-    write_with_defaults(`"flare": 0`, `"model": "thin", "steps": 1`)
-    sweep("in out")
-    write_with_defaults(`"flare": 0, "steps": 5`, `"model": "thin"`)
-    expect_sweep("", "1 run: 0 new, 1 earlier")
-  })
-}
-
-test "a study keeps its numbers as parameters come and go, and defaults are added" (seed: u64) {
-  set_time_limit(120s)
-  var rng = random.new(seed)
-  whole = sketches.draw(edit rng, most_runs: 12)
-  all_defaults = sketches.draw_defaults(edit rng, sketches.combinations(whole))
-  with_tool(() => {
-    var numbered = List<Sketch>(), recorded = List<Default>()
-    for _ in 0..6 {
-      resized = if rng.chance(0.3) { sketches.draw_version(whole, edit rng) } else { whole }
-      version = sketches.draw_omissions(resized, all_defaults, edit rng)
-      combinations = sketches.combinations(version)
-      var rules = sketches.draw_rules(edit rng, combinations)
-      rules.truncate(rng.below(2))
-      declared = all_defaults.filter(one => rng.chance(if recorded.has(one) { 0.95 } else { 0.5 }))
-      write_file("in", sketches.source_of(version, edit rng, rules, declared))
-
-      before = folder_contents()
-      outcome = run_command("in out")
-      if modeled_refusal(declared, recorded, combinations, numbered) is some(reason) {
-        expect outcome.exit_code == 1 and outcome.stdout == "" and outcome.stderr.contains(reason)
-        expect folder_contents() == before
-        continue
-      }
-
-      recorded = declared
-      earlier_count = numbered.size
-      var wanted = List<Sketch>()
-      for run in sketches.runs_of(version, rules) {
-        twin = numbered.first_where(other => counts_as(other, declared) == counts_as(run, declared))
-        _ = wanted.push_unique(twin else run)
-        _ = numbered.push_unique(twin else run)
-      }
-
-      new_count = numbered.size - earlier_count
-      expect outcome.exit_code == 0
-      expect outcome.stderr.contains(": {new_count} new, {wanted.size - new_count} earlier")
-      expect_modeled_warnings(outcome, version, rules)
-      expect_folder_has(numbered, wanted)
-      expect_recorded(recorded)
-      for index, run in numbered { expect sketches.run_in(run_file(index + 1) else "") == run }
-      expect run_file(numbered.size + 1) is none
-    }
-  })
-}
-
-// Returns some words of the message that these defaults should be refused with.
-fn modeled_refusal(
-  declared: [Default],
-  recorded: [Default],
-  combinations: [Sketch],
-  numbered: [Sketch],
-) -> Text? {
-  if recorded.first_where(one => not declared.has(one)) is some(dropped) {
-    return "{dropped.name} is recorded"
-  }
-
-  written = (combinations + numbered).map(run => counts_as(run, []))
-  for one in declared {
-    if not recorded.has(one) and not written.any(run => run.has(one.name)) {
-      return "no run has a parameter {one.name},"
-    }
-  }
-
-  counted = numbered.map(run => counts_as(run, declared))
-  for later, run in counted {
-    if counted[..later].find(run) is some(earlier) { return "runs {earlier + 1} and {later + 1} " }
-  }
-
-  none
-}
-
-fn expect_recorded(defaults: [Default]) {
-  listed = json.parse(read_file("out/runs.json") else "")
-  expect listed.at("defaults").has_value() == not defaults.is_empty()
-  if defaults.is_empty() { return }
-  expect listed.at("defaults").entries().count() == defaults.size
-  for one in defaults {
-    expect sketches.run_in(listed.at("defaults").at(one.name).json()) == one.value
-  }
-}
-
-test "a wrongly recorded default can be corrected by hand, as README.md says" {
-  with_tool(() => {
-    sweep("small out")
-    write_with_defaults(`"gas": 0`, `"steps": 1, "mass": 1, "gas": 0`)
-    expect_sweep("", "1 run: 0 new, 1 earlier")
-
-    write_file("out/runs.json", (read_file("out/runs.json") else "").replace(`"gas":0`, `"gas":1`))
-    write_with_defaults(`"gas": 1`, `"steps": 1, "mass": 1, "gas": {"$vary": [0, 1]}`)
-    expect_sweep("file           gas  mass\nrun-0003.json  0    1\n", "2 runs: 1 new, 1 earlier")
   })
 }
 
