@@ -2,18 +2,30 @@ import random
 import ./helpers { declaring, wanting }
 import ./sketches { Sketch }
 
-fn csv_of(sources: [Text]) -> Text {
+// Numbers these runs in order, and then declares the defaults.
+fn list_of(sources: [Text], declared: Str = `{}`) -> RunList {
   var list = RunList.new()
   list.add_new(wanting(sources))
-  Table(list, wanting(sources)).csv()
+  list.with_defaults(declaring(declared), [])
+}
+
+fn table_of(sources: [Text]) -> Table { Table(list_of(sources), wanting(sources)) }
+
+fn excerpt_of(sources: [Text]) -> Text { table_of(sources).excerpt(list_of(sources).runs.values()) }
+
+// The parameters' headings, and then their cells in each row.
+fn parameter_rows(list: RunList, digits: Digits? = none) -> List<List<Text>> {
+  var differences = Table(list, Map())
+  if digits is some(count) { differences.round(count) }
+  csv.rows(differences.csv(), ',').map(row => copy row[4..])
 }
 
 test "only what differs gets a column, and equal values look the same" {
-  expect csv_of([
+  expect table_of([
     `{"steps": 10, "at": [0, 1.0], "disk": {"model": "thin"}}`,
     `{"steps": 1e1, "at": [0, 1], "disk": {"model": "thick", "height": 2}}`,
     `{"steps": 10, "at": [0, 5], "disk": {"model": "thin"}}`,
-  ]) == """
+  ]).csv() == """
     run,file,batch,in_study,at[1],disk.height,disk.model
     1,run-0001.json,1,yes,1.0,,thin
     2,run-0002.json,1,yes,1.0,2,thick
@@ -34,7 +46,7 @@ test "a constant that changes tells the new runs from the earlier ones" {
 }
 
 fn has_distinct_rows(sources: [Text]) -> Bool {
-  rows = csv.rows(csv_of(sources), ',')
+  rows = csv.rows(table_of(sources).csv(), ',')
   Set.of(rows[0]).size == rows[0].size
     and Set.of(rows[1..].map(row => copy row[4..])).size == wanting(sources).size
 }
@@ -68,12 +80,6 @@ test "runs that look alike get different rows" {
 
 test "any different runs get different rows" (samples: List<json.Sample>) {
   expect has_distinct_rows(samples.map(sample => `{"a":` + sample.tree().json() + `}`))
-}
-
-fn excerpt_of(sources: [Text]) -> Text {
-  var list = RunList.new()
-  list.add_new(wanting(sources))
-  Table(list, wanting(sources)).excerpt(list.runs.values())
 }
 
 test "a character that can't be seen is printed as its escape" {
@@ -171,26 +177,20 @@ test "each cell holds its own run's value, and each row its run's number" (drawn
 }
 
 test "a run shows the defaults that it counts as having, and only what differs gets a column" {
-  wanted = wanting([
+  sources: List<Text> = [
     `{"a": 1}`,
     `{"a": 2, "gas": {}, "steps": 1e1}`,
     `{"a": 3, "gas": {"share": 0}, "at": [0, 2]}`,
     `{"a": 4, "gas": null}`,
-  ])
-  var list = RunList.new()
-  list.add_new(wanted)
-  list = list.with_defaults(declaring(`{"at": [0, 1], "gas.share": 0.0, "steps": 10}`), [])
-  expect csv.rows(Table(list, Map()).csv(), ',').map(row => row[4..].join(","))
+  ]
+  list = list_of(sources, `{"at": [0, 1], "gas.share": 0.0, "steps": 10}`)
+  expect parameter_rows(list).map(row => row.join(","))
     == ["a,at[1],gas,gas.share", `1,1,{...},0.0`, `2,1,{...},0.0`, `3,2,{...},0.0`, "4,1,null,"]
 }
 
 // The parameters' cells in each row of the rounded table.
 fn rounded_cells(sources: [Text], digits: Digits) -> List<List<Text>> {
-  var list = RunList.new()
-  list.add_new(wanting(sources))
-  var differences = Table(list, Map())
-  differences.round(digits)
-  csv.rows(differences.csv(), ',')[1..].map(row => copy row[4..])
+  copy parameter_rows(list_of(sources), digits)[1..]
 }
 
 // Each run is written as a list of its values.
@@ -219,7 +219,7 @@ test "rows aren't told apart by two spellings of one value" {
 
 test "rounding changes nothing in a table without numbers to round" {
   sources: List<Text> = [each(lookalikes), each(lookalikes)]
-  expect rounded_cells(sources, 1) == csv.rows(csv_of(sources), ',')[1..].map(row => copy row[4..])
+  expect rounded_cells(sources, 1) == parameter_rows(list_of(sources))[1..]
 }
 
 // A value, how it's shown in full and at two digits, and a number that's shared by those which are
@@ -292,7 +292,7 @@ test "a cell is empty exactly when its run lacks that parameter, even by default
   var rng = random.new(seed)
   combinations = sketches.combinations(sketches.draw(edit rng, most_runs: 12))
   declared = sketches.draw_defaults(edit rng, combinations)
-  var sources = List<Text>(), runs = List<Map<Text, Sketch>>(), list = RunList.new()
+  var sources = List<Text>(), runs = List<Map<Text, Sketch>>()
   for combination in combinations {
     run = sketches.draw_omissions(combination, declared, edit rng)
     counted = sketches.counts_as(run, declared)
@@ -301,12 +301,7 @@ test "a cell is empty exactly when its run lacks that parameter, even by default
     sources.push(sketches.source_of(run, edit rng))
   }
 
-  list.add_new(wanting(sources))
-  list = list.with_defaults(declaring(sketches.write_defaults(declared, edit rng)), [])
-  var differences = Table(list, Map())
-  if digits is some(count) { differences.round(count) }
-  rows = csv.rows(differences.csv(), ',').map(row => copy row[4..])
-
+  rows = parameter_rows(list_of(sources, sketches.write_defaults(declared, edit rng)), digits)
   expect rows[0] == Set.of(runs.flat_map(run => run.keys())).keys().sorted().filter(path => {
     holdings = runs.map(run => holding_at(path, run))
     holdings.any(one => one is :whole(_)) and holdings.any(one => one != holdings[0])
