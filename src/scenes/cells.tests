@@ -142,6 +142,22 @@ test "a new run is printed in full if it would round to the same as an earlier o
   })
 }
 
+test "one column can have a full number, a rounded one, an object and a number in quotes" {
+  with_tool(() => {
+    write_entries([Listed { number: 1, batch: 1, settings: `{"x": 0.1231}` }])
+    write_file("in", `{"x": {"$vary": [0.1232, 0.7891, {"low": 0.4567}, "0.7891"]}}`)
+    printed = `
+      file           x         x.low
+      run-0002.json  0.1232
+      run-0003.json  0.789
+      run-0004.json  {...}     0.457
+      run-0005.json  "0.7891"
+
+      `
+    expect run_command("--digits 3 in out") == succeeded(printed, "4 runs: 4 new, 0 earlier")
+  })
+}
+
 test "--digits changes nothing in a drawn study but how the tables show numbers" (
   seed: u64,
   digits: Digits,

@@ -5,7 +5,9 @@ import random
 import server/scenarios { CommandResult, read_file, remove_file, run_command, write_file }
 import ../run_lists
 import ../sketches { Default, Sketch, counts_as }
-import ./harness { folder_contents, run_file, sweep, with_tool }
+import ./harness {
+  Listed, expect_sweep, folder_contents, run_file, sweep, with_tool, write_entries,
+}
 
 with scenarios
 
@@ -44,6 +46,22 @@ test "a run that leaves the study keeps its row, and gets its number back" {
       4,run-0004.json,2,no,4
 
       """
+  })
+}
+
+test "a pending run keeps its listed spelling, and numbering goes on from the highest" {
+  with_tool(() => {
+    write_entries([
+      Listed { number: 7, batch: 2, is_pending: true, settings: `{"angle": 0.0, "mass": 1e11}` },
+      Listed { number: 2, batch: 1, settings: `{"angle": 45, "mass": 1e11}` },
+    ])
+    write_file("in", `{"mass": 100000000000, "angle": {"$vary": [90, 4.5e1, 0]}}`)
+    expect_sweep(
+      "file           angle\nrun-0007.json  0.0\nrun-0008.json  90\n",
+      "3 runs: 2 new, 1 earlier",
+    )
+    expect run_file(7) == "\{\n  \"angle\": 0.0,\n  \"mass\": 1e11\n}\n"
+    expect folder_contents().keys() == ["run-0007.json", "run-0008.json", "runs.csv", "runs.json"]
   })
 }
 

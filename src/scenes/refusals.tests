@@ -44,6 +44,17 @@ test "a comment in the list of runs is refused as a comment" {
   })
 }
 
+test "a list that repeats a number, or has none left, is the file to correct" {
+  with_tool(() => {
+    write_file("in", `{"angle": {"$vary": [0, 45, 90]}}`)
+    first = Listed { number: 1, batch: 1, settings: `{"angle": 0}` }
+    write_entries([first, Listed { ..first, settings: `{"angle": 45}` }])
+    expect_refusal("out/runs.json: run 1 is listed twice")
+    write_entries([Listed { ..first, number: Int.max_value() }])
+    expect_refusal("out/runs.json: there's no number left after 9223372036854775807")
+  })
+}
+
 test "a list that's lost or out of date doesn't lead to numbers being used again" {
   with_tool(() => {
     sweep("small out")

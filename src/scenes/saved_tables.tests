@@ -62,6 +62,15 @@ test "a heading that only starts like the table's own, or can't all be seen, is 
   })
 }
 
+test "a repeated heading is refused, even if a spreadsheet has put one in quotes" {
+  with_tool(() => {
+    write_grown_angles(
+      "\u{feff}run,file,batch,in_study,angle,\"angle\"\r\n1,run-0001.json,1,yes,0,12\r\n"
+    )
+    expect_refusal(added(`the heading "angle" appears more than once`))
+  })
+}
+
 test "a table's other refusals come before an added column's" {
   with_tool(() => {
     write_grown_angles("run,file,batch,in_study,result\n3,run-0003.json,1,yes,merger\n")

@@ -82,6 +82,32 @@ test "a plain value gets a warning, even if another parameter has it" {
   })
 }
 
+test "a rule on a parameter that only nested links keep out gets a warning, and isn't refused" {
+  with_tool(() => {
+    gas = `{"gas": {"$link": "k", "$vary": [null, {"fraction": 0.2}]}}`
+    write_with_rules(
+      `"disk": {"$link": "k", "$vary": [` + gas + `, {}]}`,
+      `{"disk.gas.fraction": {"$above": 0.1}}`,
+    )
+    expect run_command("in out")
+      == succeeded(
+        "file           disk   disk.gas\nrun-0001.json  \{...}  null\nrun-0002.json  \{}\n",
+        "2 runs: 2 new, 0 earlier",
+        warnings: ["$exclude[0] matches no run"],
+      )
+  })
+}
+
+test "a bound passes over a number in quotes, with no warning" {
+  with_tool(() => {
+    write_with_rules(`"mass": {"$vary": [1e10, "5e11", 1e12]}`, `{"mass": {"$above": 1e11}}`)
+    expect run_command("in out") == succeeded(
+      "file           mass\nrun-0001.json  1e10\nrun-0002.json  \"5e11\"\n",
+      "2 runs: 2 new, 0 earlier; 1 excluded",
+    )
+  })
+}
+
 test "a warning changes no run, number or file" {
   with_tool(() => {
     rule = each(`{"model": {"$in": [LIST]}}`, `{"model": {"$not_in": [LIST]}}`)
