@@ -1,9 +1,11 @@
 // The values that the simulator uses for parameters that a run leaves out.
 import json { Tree }
 import ./identities { Identity }
+import ./marks
+import ./mistakes { Mistake, mistake }
 import ./places { Place, Step }
 import ./shapes { Shape, Trail, are_alike, lacks, overlap, shape_at, supplied, supplies }
-import ./values { mistake }
+import ./terminal_text { escape_hidden }
 
 pub type Defaults { pub readonly by_place: Map<Place, Tree> }
   // No default's place is inside another's.
@@ -58,7 +60,7 @@ fn read_place(name: Str, section: Place) -> Place {
 }
 
 fn check_value(value: Tree, place: Place, section: Place) {
-  if values.mark_inside(value) is some(mark) {
+  if marks.mark_inside(value) is some(mark) {
     fail mistake(section, "{place.name} has the mark {json.quote(mark)}, but needs just one value")
   }
 
@@ -110,7 +112,7 @@ pub fn Defaults.extended_to(self, declared: Defaults) -> Defaults {
       and identities.identity(value) == identities.identity(recorded)
     if not is_kept {
       reason = "is recorded in the folder as {recorded.json()}, and can't be dropped or changed"
-      fail values.Mistake { message: values.escape_hidden("{place.name} {reason}") }
+      fail Mistake { message: escape_hidden("{place.name} {reason}") }
     }
 
     extended.by_place[place] = recorded

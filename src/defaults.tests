@@ -1,6 +1,7 @@
 import random
 import ./helpers { declaring }
 import ./sketches
+import ./values
 
 fn refusal(source: Str) -> Text? {
   _ = declaring(source) catch e { return e.message.trim_prefix("$defaults: ") }

@@ -1,8 +1,10 @@
 // The rules under $exclude, which leave combinations out of a study.
 import json { Tree }
 import ./identities { Identity }
+import ./marks
+import ./mistakes { mistake }
 import ./places { Place }
-import ./values { mistake }
+import ./values
 
 // A rule excludes the runs that meet all of its conditions. Its place is where it was written.
 pub type Rule { pub readonly place: Place, conditions: List<Condition> }
@@ -136,7 +138,7 @@ fn read_values(items: [Tree], place: Place) -> Spellings {
 
 // No run has a mark in it, so the runs that such a value was meant to exclude would get numbers.
 fn read_value(written: Tree, place: Place) -> Identity {
-  if values.mark_inside(written) is some(mark) {
+  if marks.mark_inside(written) is some(mark) {
     advice = "so name its parameter by its whole path"
     fail mistake(place, "{json.quote(mark)} can't be inside a value, {advice}")
   }

@@ -1,4 +1,5 @@
 import ./expansion { Combinations }
+import ./mistakes { Mistake }
 import ./settings
 
 // Its five runs have the ids a to e.
@@ -84,7 +85,7 @@ test "a malformed rule is refused" {
     (`{}`, "an empty rule would exclude every run"),
     ("1", "must be an object of conditions"),
   )
-  expect (excluded_by(rule) catch values.Mistake(e) { e.message }) == "$exclude[0]: {reason}"
+  expect (excluded_by(rule) catch Mistake(e) { e.message }) == "$exclude[0]: {reason}"
 }
 
 test "a mark inside a value is refused, since it could match nothing" {
@@ -94,17 +95,17 @@ test "a mark inside a value is refused, since it could match nothing" {
     `{"orbit.angle": {"$in": [0.1, {"$above": 45}]}}`,
     `{"orbit": {"$not_in": [{"angle": {"$above": 45}}]}}`,
   )
-  expect excluded_by(rule) fails values.Mistake {
+  expect excluded_by(rule) fails Mistake {
     message: `$exclude[0]: "$above" can't be inside a value, so name its parameter by its whole path`,
   }
 }
 
 test "the rules are one list, at the top" {
-  expect settings.parse(`{"$exclude": {}}`) fails values.Mistake {
+  expect settings.parse(`{"$exclude": {}}`) fails Mistake {
     message: "$exclude: must be a list of rules",
   }
 
-  expect settings.parse(`{"a": {"$exclude": []}}`) fails values.Mistake {
+  expect settings.parse(`{"a": {"$exclude": []}}`) fails Mistake {
     message: "a.$exclude: this mark has to be at the top of the file",
   }
 }

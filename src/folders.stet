@@ -4,9 +4,10 @@ import io
 import json
 import ./identities
 import ./list_file
+import ./mistakes { Mistake }
 import ./run_lists { Run, RunList, file_name }
 import ./tables
-import ./values { Mistake }
+import ./values
 
 pub const list_name = "runs.json"
 pub const table_name = "runs.csv"

@@ -1,9 +1,11 @@
 // Reads and writes the list of runs as JSON, with a line for each run.
 import json { Json }
 import ./defaults { Defaults }
+import ./marks
+import ./mistakes { Mistake, json_mistake, mistake }
 import ./places { Place }
 import ./run_lists { Number, Run, RunList }
-import ./values { Mistake }
+import ./values
 
 data SavedList { defaults: json.RawJson?, runs: List<SavedRun> }
 SavedList is Json { is_saved = true }
@@ -42,7 +44,7 @@ pub fn decode(source: Str) -> RunList {
     }
   }
 
-  var saved = json.decode_saved<SavedList>(source) catch e { fail values.json_mistake(e) }
+  var saved = json.decode_saved<SavedList>(source) catch e { fail json_mistake(e) }
   saved.runs.sort_by(run => run.number)
   var list = RunList.new(read_defaults(saved.defaults))
   for index, run in saved.runs {
@@ -75,14 +77,14 @@ spec fn is_restored(saved: SavedRun, list: RunList) -> Bool {
 fn read_defaults(saved: json.RawJson?) -> Defaults {
   raw = saved else return Defaults.empty()
   section = Place.top().member("defaults")
-  written = values.parse(raw.text()) catch e { fail values.mistake(section, e.message) }
+  written = values.parse(raw.text()) catch e { fail mistake(section, e.message) }
   defaults.read(written, section)
 }
 
 fn read_settings(run: SavedRun) -> json.Tree {
   settings = values.parse(run.settings.text())
   if settings is not :object(_) { fail Mistake { message: "the settings must be an object" } }
-  if values.mark_inside(settings) is some(mark) {
+  if marks.mark_inside(settings) is some(mark) {
     fail Mistake { message: "{json.quote(mark)} is a mark, so write this run's own values" }
   }
 

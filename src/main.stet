@@ -4,12 +4,12 @@ import io
 import system
 import ./folders
 import ./locks
+import ./mistakes { Mistake }
 import ./rounding { Digits }
 import ./run_lists { Run, RunList, adds_just, has_same_runs, keeps_runs }
 import ./settings as settings_file
 import ./studies { Study }
 import ./tables { Table }
-import ./values { Mistake }
 
 // Expands a settings file into simulation runs, and writes a file in the folder for each new one.
 data Options {

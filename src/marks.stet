@@ -60,3 +60,13 @@ pub spec fn has_only_keys(written: Tree, keys: [Str]) -> Bool {
   :object(fields) = written else return true
   every name in fields.names { keys.has(name) }
 }
+
+// Returns a key that starts with $, from any depth. No run has one.
+pub fn mark_inside(value: Tree) -> Text? {
+  match value {
+    :list(items) => items.filter_map(item => mark_inside(item)).first()
+    :object(fields) => fields.names.first_where(key => key.starts_with("$"))
+      else fields.values.filter_map(inner => mark_inside(inner)).first()
+    else => none
+  }
+}

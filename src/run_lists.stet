@@ -2,8 +2,9 @@
 import json { Tree }
 import ./defaults { Defaults }
 import ./identities { Identity }
+import ./mistakes { Mistake }
 import ./places { Place }
-import ./values { Mistake }
+import ./terminal_text { escape_hidden }
 
 pub type Number = Int where it >= 0
 
@@ -135,7 +136,7 @@ fn RunList.check_some_run_sets(self, take parameters: List<Place>) {
   }
 
   if parameters.first() is some(unknown) {
-    name = values.escape_hidden(unknown.name)
+    name = escape_hidden(unknown.name)
     fail Mistake { message: "no run has a parameter {name}, so it's probably misspelled" }
   }
 }

@@ -6,12 +6,13 @@ import ./marks {
   has_only_keys, stand_for, stands_for, stands_for_alternatives, stands_for_member,
   stands_for_members,
 }
+import ./mistakes { Mistake, mistake }
 import ./places { Place }
 import ./templates {
   Alternative, Choice, LinkedList, Member, Template, Variation, can_bring, can_set, has_no_clash,
   has_no_clash_inside, keys_are_apart, linked_lists, linked_lists_in, linked_lists_of,
 }
-import ./values { mistake }
+import ./values
 
 pub type Settings {
   pub readonly template: Template,
@@ -89,7 +90,7 @@ fn check_links(lists: [LinkUse]) {
 
     if lists.first_where(other => other.link == list.link and other.size != list.size)
         is some(odd) {
-      fail values.Mistake {
+      fail Mistake {
         message: "lists with the link {link} must have equal lengths, but "
           + "{list.place.name} has {list.size} and {odd.place.name} has {odd.size}",
       }

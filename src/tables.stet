@@ -7,7 +7,7 @@ import ./identities { Identity }
 import ./places { Place }
 import ./rounding { Digits }
 import ./run_lists { Run, RunList, file_name }
-import ./values
+import ./terminal_text { escape_hidden }
 
 // A row for each run in the list, and a column for each parameter on which some two of them differ.
 pub type Table { rows: List<Row>, columns: List<Column> }
@@ -256,7 +256,7 @@ fn first_added_heading(headings: [Text], list: RunList) -> Text? {
   for heading in headings { counts.increment(heading) }
   for index, heading in headings {
     if own_headings.get(index) == heading { continue }
-    subject = "the heading {values.escape_hidden(json.quote(heading))}"
+    subject = "the heading {escape_hidden(json.quote(heading))}"
     if counts[heading] > 1 { return "{subject} appears more than once" }
     if unknown.has(heading) { return "{subject} isn't a parameter of any listed run" }
   }
@@ -273,5 +273,5 @@ pub fn Table.excerpt(self, runs: [Run]) -> Text {
     if numbers.has(row.number) { lines.push([file_name(row.number)] + @cells(index)) }
   }
 
-  unicode.format_table(lines.map(line => line.map(cell => values.escape_hidden(cell))), [])
+  unicode.format_table(lines.map(line => line.map(cell => escape_hidden(cell))), [])
 }

@@ -1,6 +1,7 @@
 import random
 import ./helpers { declaring, wanting }
 import ./sketches { Sketch }
+import ./values
 
 // Numbers these runs in order, and then declares the defaults.
 fn list_of(sources: [Text], declared: Str = `{}`) -> RunList {

@@ -1,28 +1,11 @@
 // Reads JSON, and puts its numbers in order.
 import json { Tree }
-import unicode
+import ./mistakes { Mistake, json_mistake, mistake }
 import ./places { Place }
-
-// Something in a file that its author has to correct.
-pub data Mistake { message: Text }
-
-pub fn mistake(place: Place, reason: Str) -> Mistake {
-  Mistake { message: if place.name.is_empty() { "{reason}" } else { "{place.name}: {reason}" } }
-}
 
 // Returns -1, 0 or 1 if the first number is below, equal to or above the second.
 pub fn compare(first: json.Number, second: json.Number) -> Int {
   first.compare(second) else panic("parse refuses numbers that can't be compared")
-}
-
-// Returns a key that starts with $, from any depth. No run has one.
-pub fn mark_inside(value: Tree) -> Text? {
-  match value {
-    :list(items) => items.filter_map(item => mark_inside(item)).first()
-    :object(fields) => fields.names.first_where(key => key.starts_with("$"))
-      else fields.values.filter_map(inner => mark_inside(inner)).first()
-    else => none
-  }
 }
 
 // Reads JSON that may have comments and trailing commas. Numbers keep their spelling. Keys are
@@ -52,8 +35,6 @@ pub fn parse(source: Str) -> Tree {
   value
 }
 
-pub fn json_mistake(error: json.Error) -> Mistake { Mistake { message: error.public_message() } }
-
 // Refuses the JSON whose value is unclear, or can't be compared exactly.
 fn check_comparable(node: json.Node, place: Place) {
   match node.value() {
@@ -73,18 +54,4 @@ fn check_comparable(node: json.Node, place: Place) {
     }
     else => {}
   }
-}
-
-// Uses JSON's escapes for what a terminal wouldn't show, since values may differ in just that.
-pub fn escape_hidden(text: Str) -> Text {
-  var shown = ""
-  for char in text.chars {
-    if unicode.is_printable(char) and not unicode.is_default_ignorable(char) {
-      shown.push_char(char)
-    } else {
-      for unit in "{char}".to_utf16() { shown.add("\\u{unit.hex(4)}") }
-    }
-  }
-
-  shown
 }

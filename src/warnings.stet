@@ -5,7 +5,7 @@ import ./exclusions { ListedValue, Rule }
 import ./identities { Identity }
 import ./places { Place }
 import ./templates { Template }
-import ./values
+import ./terminal_text { escape_hidden }
 
 pub type Warning =
   | missing_dollar(parameter: Place, word: Text)
@@ -15,9 +15,9 @@ pub type Warning =
 pub fn Warning.message(self) -> Text {
   match self {
     :missing_dollar(parameter, word) =>
-      values.escape_hidden("{parameter.name} is a parameter: did you mean ${word}?")
+      escape_hidden("{parameter.name} is a parameter: did you mean ${word}?")
     :absent_value(rule, value) =>
-      values.escape_hidden("{rule.name}: {value.parameter.name} is never {value.json}")
+      escape_hidden("{rule.name}: {value.parameter.name} is never {value.json}")
     :idle_rule(rule) => "{rule.name} matches no run"
   }
 }
