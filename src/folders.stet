@@ -6,7 +6,8 @@ import ./identities
 import ./list_file
 import ./mistakes { Mistake }
 import ./run_lists { Run, RunList, file_name }
-import ./tables
+import ./saved_tables { Objection }
+import ./terminal_text { escape_hidden }
 import ./values
 
 pub const list_name = "runs.json"
@@ -40,10 +41,12 @@ pub fn load_list(folder: io.Folder) -> RunList {
 // If the list has lost a run, going on would give that run a second number, or give its number to
 // another.
 pub fn check_list_is_current(folder: io.Folder, list: RunList) {
-  listed = listed_numbers(list)
+  listed = list.numbers()
   for name in folder.list_names() {
     number = run_lists.number_of_file(name) else continue
-    if not listed.has(number) { fail unlisted(name, "this run") }
+    if not listed.has(number) {
+      fail Conflict { name, message: describe_unlisted("this run") }
+    }
   }
 
   check_table(folder, list)
@@ -53,27 +56,27 @@ pub fn check_list_is_current(folder: io.Folder, list: RunList) {
 // that the list can't account for, saving it would erase that.
 pub fn check_table(folder: io.Folder, list: RunList) {
   contents = folder.read(table_name) catch io.Error { reason: :missing, .. } { return }
-  saved = contents.utf8_lossy()
-  numbers = tables.numbers_in(saved)
-    else fail Conflict { name: table_name, message: "this isn't sweep's table, so move it away" }
-
-  listed = listed_numbers(list)
-  if numbers.filter(number => not listed.has(number)).max() is some(lost) {
-    fail unlisted(table_name, "run {lost}")
-  }
-
-  if tables.first_addition(saved, list) is some(addition) {
-    fail Conflict { name: table_name, message: "{addition}, so move this file away" }
+  if saved_tables.first_objection(contents.utf8_lossy(), list) is some(objection) {
+    fail Conflict { name: table_name, message: describe(objection) }
   }
 }
 
-fn listed_numbers(list: RunList) -> Set<run_lists.Number> {
-  Set.of(list.runs.map((_, run) => run.number))
+fn describe(objection: Objection) -> Text {
+  advice = "so move this file away"
+  match objection {
+    :not_a_table => "this isn't sweep's table, so move it away"
+    :unlisted_run(number) => describe_unlisted("run {number}")
+    :repeated_heading(heading) => "{describe_heading(heading)} appears more than once, {advice}"
+    :unknown_heading(heading) =>
+      "{describe_heading(heading)} isn't a parameter of any listed run, {advice}"
+    :long_row(line) => "the row on line {line} has more cells than there are headings, {advice}"
+  }
 }
 
-fn unlisted(name: Str, run: Str) -> Conflict {
-  advice = "so restore the latest {list_name}, or move this file away"
-  Conflict { name, message: "{run} isn't in the list, {advice}" }
+fn describe_heading(heading: Str) -> Text { "the heading {escape_hidden(json.quote(heading))}" }
+
+fn describe_unlisted(run: Str) -> Text {
+  "{run} isn't in the list, so restore the latest {list_name}, or move this file away"
 }
 
 // A run that's due may already have its file, from an interrupted command, but not some other file.

@@ -40,6 +40,8 @@ pub fn RunList.new(defaults: Defaults = Defaults.empty()) -> RunList {
   RunList { defaults, runs: Map(), last_number: 0, last_batch: 0 }
 }
 
+pub fn RunList.numbers(self) -> Set<Number> { Set.of(@runs.map((_, run) => run.number)) }
+
 pub spec fn RunList.lists(self, run: Run) -> Bool {
   any _, listed in @runs { listed == run }
 }

@@ -69,7 +69,7 @@ fn add_abbreviations(edit columns: Map<Text, Column>, list: RunList) {
 }
 
 // Visits all that the run has, even by default, including the lists and objects that hold the rest.
-fn for_each_parameter(run: Run, defaults: Defaults, visit: fn(Place, Tree)) {
+pub fn for_each_parameter(run: Run, defaults: Defaults, visit: fn(Place, Tree)) {
   for_each_value(defaults.fill_in(run.settings()), Place.top(), visit)
 }
 
@@ -181,10 +181,10 @@ fn shorten(spelling: Str, digits: Digits) -> Text {
   rounding.shorten(spelling, digits).into_text() else panic("a number is ASCII")
 }
 
-const own_headings: List<Text> = ["run", "file", "batch", "in_study"]
+pub const own_headings: List<Text> = ["run", "file", "batch", "in_study"]
 
 // No place's name starts with a dot, so one sets a parameter apart from the table's own columns.
-fn heading_of(name: Text) -> Text {
+pub fn heading_of(name: Text) -> Text {
   if own_headings.has(name) { ".{name}" } else { name }
 }
 
@@ -202,66 +202,6 @@ pub fn Table.csv(self) -> Text {
   }
 
   output
-}
-
-// Returns the run numbers in a saved table, or none if the text isn't such a table.
-pub fn numbers_in(saved: Str) -> List<run_lists.Number>? {
-  lines = saved.trim_prefix("\u{feff}").lines()
-  if not (try lines.first()).starts_with(own_headings.join(",")) { return none }
-
-  // Each row is one line, since line breaks are escaped in names and values.
-  var numbers = List<run_lists.Number>()
-  for line in lines[1..] {
-    numbers.push(try run_lists.Number.of(try line.cut(',').0.to_int()))
-  }
-
-  numbers
-}
-
-// Describes the first heading, or else row, that has more than a table of this list could have had.
-pub fn first_addition(saved: Str, list: RunList) -> Text? {
-  leniency = csv.Leniency { quotes: :allow_stray, allow_lone_cr: true }
-  repaired = csv.repair(saved.trim_prefix("\u{feff}"), ',', leniency)
-  lines = repaired.lines()
-  headings = cells_in(try lines.first())
-  if first_added_heading(headings, list) is some(description) { return description }
-
-  // Most rows have too few commas to need parsing.
-  long = try lines.find_where(line => {
-    line.count(",") >= headings.size and cells_in(line).size > headings.size
-  })
-
-  "the row on line {long + 1} has more cells than there are headings"
-}
-
-// If an edit has broken the line's quotes, every comma counts, so that no cell can be overlooked.
-fn cells_in(line: Str) -> List<Text> {
-  rows = csv.rows(line, ',') catch csv.ParseError(_) {
-    return line.split(',').map(cell => "{cell}")
-  }
-
-  rows.flat_map(row => row)
-}
-
-fn first_added_heading(headings: [Text], list: RunList) -> Text? {
-  var unknown = Set.of(headings).difference(Set.of(own_headings))
-  for _, run in list.runs {
-    if unknown.is_empty() { break }
-    for_each_parameter(run, list.defaults, (place, _) => {
-      unknown.swap_remove(heading_of(place.name))
-    })
-  }
-
-  var counts = Map<Text, Int>()
-  for heading in headings { counts.increment(heading) }
-  for index, heading in headings {
-    if own_headings.get(index) == heading { continue }
-    subject = "the heading {escape_hidden(json.quote(heading))}"
-    if counts[heading] > 1 { return "{subject} appears more than once" }
-    if unknown.has(heading) { return "{subject} isn't a parameter of any listed run" }
-  }
-
-  none
 }
 
 // Lays out the rows of these runs for a terminal.
