@@ -9,6 +9,8 @@ import ./rounding { Digits }
 import ./run_lists { Run, RunList, file_name }
 import ./terminal_text { escape_hidden }
 
+part table_layout, table_rounding
+
 // A row for each run in the list, and a column for each parameter on which some two of them differ.
 pub type Table { rows: List<Row>, columns: List<Column> }
 
@@ -107,10 +109,6 @@ fn Column.set_abbreviation(edit self, row: Size, text: Str) {
 
 fn Column.varies(self) -> Bool { @cells.any(cell => cell != @cells[0]) }
 
-fn Column.text_at(self, row: Size) -> Text {
-  if @cells[row] is some(position) { @spellings[position] } else { "" }
-}
-
 // Writes a value as JSON, but leaves the quotes off a word that can't be taken for anything else.
 fn spell(value: Tree) -> Text {
   if value is :text(text) and is_plain_word(text) { text } else { value.json() }
@@ -121,97 +119,4 @@ fn is_plain_word(text: Str) -> Bool {
     and first.is_letter()
     and text.bytes.all(byte => byte is '!'..='~')
     and text is not "true" | "false" | "null"
-}
-
-// Rounds the numbers. Rows that would then be alike keep in full the numbers on which they differ.
-// That can't make a row like any other, since a number in full still rounds to what it did.
-pub fn Table.round(edit self, digits: Digits) {
-  leaders = @leaders_when_rounded(digits)
-  for edit column in @columns { column.round(digits, leaders) }
-}
-
-// Groups the rows that would have equal values in every column, and gives each its group's first.
-fn Table.leaders_when_rounded(self, digits: Digits) -> List<Size> {
-  var leaders: List<Size> = List.filled(@rows.size, 0)
-  for column in @columns {
-    classes = column.classes_when_rounded(digits)
-    var firsts = Map<(Size, Size?), Size>()
-    for row, cell in column.cells {
-      leaders[row] = firsts.get_or_insert((leaders[row], cell.map(at => classes[at])), row)
-    }
-  }
-
-  leaders
-}
-
-// Gives each value a class, which it shares with those that would be equal to it. Spellings can't
-// be compared for this, since 0.30 keeps its own and 0.301 becomes 0.3.
-fn Column.classes_when_rounded(self, digits: Digits) -> List<Size> {
-  var classes = List<Size>(), firsts = Map<Identity, Size>()
-  for position, spelling in @spellings {
-    number = json.Number.of(shorten(spelling, digits)) else {
-      classes.push(position)
-      continue
-    }
-
-    classes.push(firsts.get_or_insert(identities.identity(:number(number)), position))
-  }
-
-  classes
-}
-
-fn Column.round(edit self, digits: Digits, leaders: [Size]) {
-  var differing = Set<Size>()
-  for row, leader in leaders {
-    if @cells[row] != @cells[leader] { differing.add(leader) }
-  }
-
-  full_count = @spellings.size
-  @spellings += @spellings.map(spelling => shorten(spelling, digits))
-  for row, leader in leaders {
-    if @cells[row] is some(position) and not differing.has(leader) {
-      @cells[row] = full_count + position
-    }
-  }
-}
-
-// A string is never spelled like a number, so it's left alone.
-fn shorten(spelling: Str, digits: Digits) -> Text {
-  if json.Number.of(spelling) is none { return spelling }
-  rounding.shorten(spelling, digits).into_text() else panic("a number is ASCII")
-}
-
-pub const own_headings: List<Text> = ["run", "file", "batch", "in_study"]
-
-// No place's name starts with a dot, so one sets a parameter apart from the table's own columns.
-pub fn heading_of(name: Text) -> Text {
-  if own_headings.has(name) { ".{name}" } else { name }
-}
-
-fn Table.headings(self) -> List<Text> { @columns.map(column => heading_of(column.name)) }
-
-fn Table.cells(self, row: Size) -> List<Text> { @columns.map(column => column.text_at(row)) }
-
-pub fn Table.csv(self) -> Text {
-  var output = ""
-  csv.add_exact_row(edit output, own_headings + @headings(), ',', :lf)
-  for index, row in @rows {
-    in_study = if row.is_wanted { "yes" } else { "no" }
-    own: List<Text> = ["{row.number}", file_name(row.number), "{row.batch}", in_study]
-    csv.add_exact_row(edit output, own + @cells(index), ',', :lf)
-  }
-
-  output
-}
-
-// Lays out the rows of these runs for a terminal.
-pub fn Table.excerpt(self, runs: [Run]) -> Text {
-  if runs.is_empty() { return "" }
-  numbers = Set.of(runs.map(run => run.number))
-  var lines: List<List<Text>> = [["file"] + @headings()]
-  for index, row in @rows {
-    if numbers.has(row.number) { lines.push([file_name(row.number)] + @cells(index)) }
-  }
-
-  unicode.format_table(lines.map(line => line.map(cell => escape_hidden(cell))), [])
 }
