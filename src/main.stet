@@ -57,8 +57,7 @@ fn make_plan(take list: RunList, study: Study, digits: Digits?) -> Plan {
   }
 
   list.add_new(study.runs)
-  var differences = Table(list, study.runs)
-  if digits is some(count) { differences.round(count) }
+  differences = Table(list, study.runs, digits)
   Plan { new_runs: list.due(study.runs), differences, list }
 }
 

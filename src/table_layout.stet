@@ -37,5 +37,16 @@ fn Table.headings(self) -> List<Text> { @columns.map(column => heading_of(column
 fn Table.cells(self, row: Size) -> List<Text> { @columns.map(column => column.text_at(row)) }
 
 fn Column.text_at(self, row: Size) -> Text {
-  if @cells[row] is some(position) { @spellings[position] } else { "" }
+  position = @cells[row] else return ""
+  if @rounded is some(rounded)
+      and rounded.applies_to_row[row]
+      and rounded.numbers[position] is some(shorter) {
+    return shorter.source
+  }
+
+  match @entries[position] {
+    :number(number) => number.source
+    :other_value(text) => text
+    :container(container) => container.abbreviation
+  }
 }

@@ -18,52 +18,69 @@ type Row { number: run_lists.Number, batch: Int, is_wanted: Bool }
 
 type Column {
   name: Text,
-  // Each distinct value as it was first spelled, so that equal values look the same. Any
-  // abbreviations come after those, and then rounding adds the shorter spellings.
-  spellings: List<Text> = [],
-  positions: Map<Identity, Size> = Map(),
-  // Each row's position in `spellings`, or none if its run doesn't have this parameter.
+  entries: List<Entry> = [],
+  // Each row's position in `entries`, or none if its run doesn't have this parameter.
   cells: List<Size?>,
+  rounded: Rounded? = none,
 }
 
-pub fn Table.new(list: RunList, wanted: Map<Identity, Text>) -> Table {
-  var rows = List<Row>(), columns = Map<Text, Column>(), containers = Set<Text>()
-  for identity, run in list.runs {
+// What some run has in a column. Equal values share the entry of the first, so they look the same.
+type Entry = number(json.Number) | other_value(Text) | container(Container)
+
+// A nonempty list or object. It makes no column, but has a cell if another run's value makes one.
+table Container | abbreviation: Str {
+  list          | "[...]"
+  object        | `{...}`
+}
+
+// A column that's being filled, with the position of each value's entry.
+type Draft { column: Column, positions: Map<Identity, Size> = Map() }
+
+pub fn Table.new(list: RunList, wanted: Map<Identity, Text>, digits: Digits? = none) -> Table {
+  rows = list.runs.map((identity, run) => Row {
+    number: run.number,
+    batch: run.batch,
+    is_wanted: wanted.has(identity),
+  })
+
+  var differences = Table { rows, columns: varying_columns(list) }
+  if digits is some(count) { differences.round(count) }
+  differences
+}
+
+fn varying_columns(list: RunList) -> List<Column> {
+  var drafts = Map<Text, Draft>(), containers = Set<Text>(), row: Size = 0
+  for _, run in list.runs {
     for_each_parameter(run, list.defaults, (place, value) => {
-      if abbreviation(value) is not none {
+      if container_of(value) is not none {
         containers.add(place.name)
         return
       }
 
-      edit column = columns.get_or_insert_by(place.name, () => Column {
-        name: place.name,
-        cells: List.filled(list.runs.size, none),
-      })
-
-      column.set(rows.size, value)
+      drafts.get_or_insert_by(place.name, () => Draft(place.name, list.runs.size)).set(row, value)
     })
 
-    rows.push(Row { number: run.number, batch: run.batch, is_wanted: wanted.has(identity) })
+    row += 1
   }
 
   // Few studies need this second pass, which saves giving every list and object a column.
-  if columns.any((name, _) => containers.has(name)) { add_abbreviations(edit columns, list) }
+  if drafts.any((name, _) => containers.has(name)) { add_containers(edit drafts, list) }
 
-  Table {
-    rows,
-    columns: columns.values()
-      .filter(column => column.varies())
-      .sorted_by(column => column.name[..]),
+  var columns = List<Column>()
+  for _, draft in drafts {
+    if draft.column.varies() { columns.push(draft.column) }
   }
+
+  columns.sort_by(column => column.name[..])
+  columns
 }
 
-// A nonempty list or object makes no column, but has a cell if another run's value has made one.
-fn add_abbreviations(edit columns: Map<Text, Column>, list: RunList) {
+fn add_containers(edit drafts: Map<Text, Draft>, list: RunList) {
   var row: Size = 0
   for _, run in list.runs {
     for_each_parameter(run, list.defaults, (place, value) => {
-      text = abbreviation(value) else return
-      if edit columns.get(place.name) is some(column) { column.set_abbreviation(row, text) }
+      container = container_of(value) else return
+      if edit drafts.get(place.name) is some(draft) { draft.set_container(row, container) }
     })
 
     row += 1
@@ -87,31 +104,40 @@ fn for_each_value(value: Tree, place: Place, visit: fn(Place, Tree)) {
 }
 
 // Returns none for a value with no others inside it, which is shown whole.
-fn abbreviation(value: Tree) -> Text? {
+fn container_of(value: Tree) -> Container? {
   match value {
-    :list(items) if not items.is_empty() => "[...]"
-    :object(fields) if not fields.names.is_empty() => `{...}`
+    :list(items) if not items.is_empty() => :list
+    :object(fields) if not fields.names.is_empty() => :object
     else => none
   }
 }
 
-fn Column.set(edit self, row: Size, value: Tree) {
-  position = @positions.get_or_insert(identities.identity(value), @spellings.size)
-  if position == @spellings.size { @spellings.push(spell(value)) }
-  @cells[row] = position
+fn Draft.new(name: Str, row_count: Size) -> Draft {
+  Draft { column: Column { name, cells: List.filled(row_count, none) } }
 }
 
-fn Column.set_abbreviation(edit self, row: Size, text: Str) {
-  position = @spellings.find_last_where(spelling => spelling == text) else @spellings.size
-  if position == @spellings.size { @spellings.push(text) }
-  @cells[row] = position
+fn Draft.set(edit self, row: Size, value: Tree) {
+  position = @positions.get_or_insert(identities.identity(value), @column.entries.size)
+  if position == @column.entries.size { @column.entries.push(entry_for(value)) }
+  @column.cells[row] = position
+}
+
+fn Draft.set_container(edit self, row: Size, container: Container) {
+  entry = Entry.container(container)
+  position = @column.entries.find_last_where(other => other == entry) else @column.entries.size
+  if position == @column.entries.size { @column.entries.push(entry) }
+  @column.cells[row] = position
 }
 
 fn Column.varies(self) -> Bool { @cells.any(cell => cell != @cells[0]) }
 
-// Writes a value as JSON, but leaves the quotes off a word that can't be taken for anything else.
-fn spell(value: Tree) -> Text {
-  if value is :text(text) and is_plain_word(text) { text } else { value.json() }
+// A value is shown as JSON, but with no quotes on a word that can't be taken for anything else.
+fn entry_for(value: Tree) -> Entry {
+  match value {
+    :number(number) => :number(number)
+    :text(text) if is_plain_word(text) => :other_value(text)
+    else => :other_value(value.json())
+  }
 }
 
 fn is_plain_word(text: Str) -> Bool {

@@ -16,9 +16,7 @@ fn excerpt_of(sources: [Text]) -> Text { table_of(sources).excerpt(list_of(sourc
 
 // The parameters' headings, and then their cells in each row.
 fn parameter_rows(list: RunList, digits: Digits? = none) -> List<List<Text>> {
-  var differences = Table(list, Map())
-  if digits is some(count) { differences.round(count) }
-  csv.rows(differences.csv(), ',').map(row => copy row[4..])
+  csv.rows(Table(list, Map(), digits).csv(), ',').map(row => copy row[4..])
 }
 
 test "only what differs gets a column, and equal values look the same" {
