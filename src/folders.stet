@@ -4,7 +4,7 @@ import io
 import json
 import ./identities
 import ./list_file
-import ./mistakes { Mistake }
+import ./mistakes { BadFile, Mistake }
 import ./run_lists { Run, RunList, file_name }
 import ./saved_tables { Objection }
 import ./terminal_text { escape_hidden }
@@ -13,8 +13,7 @@ import ./values
 pub const list_name = "runs.json"
 pub const table_name = "runs.csv"
 
-// A file in the folder doesn't agree with the list of runs.
-pub data Conflict { name: Text, message: Text }
+pub fn bad_file(name: Str, message: Str) -> BadFile { BadFile { file: :in_folder(name), message } }
 
 pub fn is_list_of(folder: Path, file: Path) -> Bool {
   // What's denied can't be read either, and the read has the better message, as for a link.
@@ -35,7 +34,7 @@ pub fn load_list(folder: io.Folder) -> RunList {
     return RunList.new()
   }
 
-  list_file.decode(source)
+  list_file.decode(source) catch e { fail bad_file(list_name, e.message) }
 }
 
 // If the list has lost a run, going on would give that run a second number, or give its number to
@@ -44,9 +43,7 @@ pub fn check_list_is_current(folder: io.Folder, list: RunList) {
   listed = list.numbers()
   for name in folder.list_names() {
     number = run_lists.number_of_file(name) else continue
-    if not listed.has(number) {
-      fail Conflict { name, message: describe_unlisted("this run") }
-    }
+    if not listed.has(number) { fail bad_file(name, describe_unlisted("this run")) }
   }
 
   check_table(folder, list)
@@ -57,7 +54,7 @@ pub fn check_list_is_current(folder: io.Folder, list: RunList) {
 pub fn check_table(folder: io.Folder, list: RunList) {
   contents = folder.read(table_name) catch io.Error { reason: :missing, .. } { return }
   if saved_tables.first_objection(contents.utf8_lossy(), list) is some(objection) {
-    fail Conflict { name: table_name, message: describe(objection) }
+    fail bad_file(table_name, describe(objection))
   }
 }
 
@@ -89,7 +86,7 @@ pub fn check_names_are_free(folder: io.Folder, due: [Run]) {
     name = file_name(run.number)
     found = folder.read(name) catch io.Error { reason: :missing, .. } { continue }
     if not has_settings(found, run) {
-      fail Conflict { name, message: "this isn't run {run.number}'s file, so move it away" }
+      fail bad_file(name, "this isn't run {run.number}'s file, so move it away")
     }
   }
 }

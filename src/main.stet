@@ -4,7 +4,7 @@ import io
 import system
 import ./folders
 import ./locks
-import ./mistakes { Mistake }
+import ./mistakes { BadFile }
 import ./rounding { Digits }
 import ./run_lists { Run, RunList, adds_just, has_same_runs, keeps_runs }
 import ./settings as settings_file
@@ -23,9 +23,6 @@ Options is cli.Cli {
   settings as "SETTINGS", folder as "FOLDER", dry_run as "-n --dry-run", digits as "--digits N"
 }
 
-// A mistake in the settings. Any other that reaches main is in the list of runs.
-type BadSettings { message: Text }
-
 // The command line gives the folder's own list of runs as the settings.
 type ListAsSettings {}
 
@@ -36,14 +33,16 @@ type Plan { list: RunList, new_runs: List<Run>, differences: Table }
 
 fn read_study(file: cli.File) -> Study {
   source = io.read_text(file.path())
-  settings = settings_file.parse(source) catch e { fail BadSettings { message: e.message } }
+  settings = settings_file.parse(source) catch e {
+    fail BadFile { file: :settings, message: e.message }
+  }
 
   studies.expand(settings)
 }
 
 fn apply_defaults(take list: RunList, study: Study) -> RunList {
   list.with_defaults(study.defaults, study.never_set) catch e {
-    fail BadSettings { message: "$defaults: {e.message}" }
+    fail BadFile { file: :settings, message: "$defaults: {e.message}" }
   }
 }
 
@@ -56,7 +55,7 @@ fn make_plan(take list: RunList, study: Study, digits: Digits?) -> Plan {
     }
   }
 
-  list.add_new(study.runs)
+  list.add_new(study.runs) catch e { fail folders.bad_file(folders.list_name, e.message) }
   differences = Table(list, study.runs, digits)
   Plan { new_runs: list.due(study.runs), differences, list }
 }
@@ -293,9 +292,10 @@ pub fn main() -> u8 {
     return match e {
       ListAsSettings(_) =>
         report(2, "SETTINGS can't be the folder's {folders.list_name}, which is the list of runs")
-      BadSettings(bad) => report(1, "{options.settings.text()}: {bad.message}")
-      folders.Conflict(conflict) => report(1, "{folder}/{conflict.name}: {conflict.message}")
-      Mistake(mistake) => report(1, "{folder}/{folders.list_name}: {mistake.message}")
+      BadFile(bad) => match bad.file {
+        :settings => report(1, "{options.settings.text()}: {bad.message}")
+        :in_folder(name) => report(1, "{folder}/{name}: {bad.message}")
+      }
       PrintFailed(failure) => report_failed_print(failure, folder)
       io.Error(error) if error.reason is :not_utf8 =>
         report(1, "{error.path}: must be saved as UTF-8")
