@@ -8,7 +8,8 @@ import ./rounding { Digits }
 import ./run_lists { Run }
 import ./settings as settings_file
 import ./studies { Study }
-import ./updates { preview_folder, update_folder }
+import ./tables { Table }
+import ./updates { Outcome, preview_folder, update_folder }
 
 // Expands a settings file into simulation runs, and writes a file in the folder for each new one.
 data Options {
@@ -67,9 +68,9 @@ fn execute(options: Options) {
   }
 
   // Once the folder is updated, only the print can fail, and that failure has just the new runs.
-  claim after update_folder returned plan {
+  claim after update_folder returned outcome {
     (succeeds and io.write_stdout returned _)
-      or (fails PrintFailed(failure) and failure.written == plan.new_runs)
+      or (fails PrintFailed(failure) and failure.written == outcome.new_runs)
   }
 
   claim if options.dry_run and fails PrintFailed(failure) { failure.written.is_empty() }
@@ -81,18 +82,19 @@ fn execute(options: Options) {
   study = read_study(options.settings)
   for warning in study.warnings { io.print_error("sweep: warning: {warning.message()}") }
 
-  plan = if options.dry_run {
-    preview_folder(path, study, options.digits)
+  outcome = if options.dry_run {
+    plan = preview_folder(path, study)
+    Outcome { new_runs: plan.new_runs, differences: Table(plan.list, study.runs, options.digits) }
   } else {
     update_folder(path, study, options.digits)
   }
 
-  io.write_stdout(plan.differences.excerpt(plan.new_runs)) catch error {
-    fail PrintFailed { error, written: if options.dry_run { [] } else { plan.new_runs } }
+  io.write_stdout(outcome.differences.excerpt(outcome.new_runs)) catch error {
+    fail PrintFailed { error, written: if options.dry_run { [] } else { outcome.new_runs } }
   }
 
   suffix = if options.dry_run { " (dry run: nothing was written)" } else { "" }
-  io.print_error(summary(study, plan.new_runs.size) + suffix)
+  io.print_error(summary(study, outcome.new_runs.size) + suffix)
 }
 
 fn report(exit_code: u8, message: Str) -> u8 {

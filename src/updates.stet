@@ -8,9 +8,14 @@ import ./run_lists { Run, RunList, adds_just, has_same_runs, keeps_runs }
 import ./studies { Study }
 import ./tables { Table }
 
-pub data Plan { list: RunList, new_runs: List<Run>, differences: Table }
+// The folder's list once it has the study's runs, and those of them that still need their files.
+pub data Plan { list: RunList, new_runs: List<Run> }
 
-pub fn update_folder(path: Path, study: Study, digits: Digits?) -> Plan {
+// What a command prints.
+pub data Outcome { new_runs: List<Run>, differences: Table }
+
+// `digits` is just for the table, which is saved while the folder is still locked.
+pub fn update_folder(path: Path, study: Study, digits: Digits?) -> Outcome {
   // The list is only read once a file is locked, since a folder's lock may not reach every machine.
   claim before folders.load_list(_) {
     last io.File.lock(_, _, is_shared) returned _ and not is_shared
@@ -108,40 +113,41 @@ pub fn update_folder(path: Path, study: Study, digits: Digits?) -> Plan {
 
   folder = io.Folder.open_or_create(path)
   _lock = locks.to_update(folder)
-  var plan = plan_for_folder(folder, study, digits)
+  var plan = plan_for_folder(folder, study)
+  differences = Table(plan.list, study.runs, digits)
   folders.save_list(folder, plan.list)
   folders.write_runs(folder, plan.new_runs)
   folders.check_table(folder, plan.list)  // It may have been edited while the runs were written.
-  folders.save_table(folder, plan.differences.csv())
+  folders.save_table(folder, differences.csv())
   plan.list.mark_written(study.runs)
   folders.save_list(folder, plan.list)
-  plan
+  Outcome { new_runs: plan.new_runs, differences }
 }
 
-pub fn preview_folder(path: Path, study: Study, digits: Digits?) -> Plan {
+pub fn preview_folder(path: Path, study: Study) -> Plan {
   folder = io.Folder.open_to_read(path) catch io.Error { reason: :missing, .. } {
-    return make_plan(apply_defaults(RunList.new(), study), study, digits)
+    return make_plan(apply_defaults(RunList.new(), study), study)
   }
 
   // A plan or a refusal that was made from a half-updated folder could be wrong.
   lock = locks.to_read(folder)
-  plan = plan_for_folder(folder, study, digits) catch e {
-    if lock.was_bypassed(folder) { return preview_folder(path, study, digits) }
+  plan = plan_for_folder(folder, study) catch e {
+    if lock.was_bypassed(folder) { return preview_folder(path, study) }
     fail e
   }
 
-  if lock.was_bypassed(folder) { preview_folder(path, study, digits) } else { plan }
+  if lock.was_bypassed(folder) { preview_folder(path, study) } else { plan }
 }
 
-fn plan_for_folder(folder: io.Folder, study: Study, digits: Digits?) -> Plan {
+fn plan_for_folder(folder: io.Folder, study: Study) -> Plan {
   list = folders.load_list(folder)
   folders.check_list_is_current(folder, list)
-  plan = make_plan(apply_defaults(list, study), study, digits)
+  plan = make_plan(apply_defaults(list, study), study)
   folders.check_names_are_free(folder, plan.new_runs)
   plan
 }
 
-fn make_plan(take list: RunList, study: Study, digits: Digits?) -> Plan {
+fn make_plan(take list: RunList, study: Study) -> Plan {
   claim if succeeds { keeps_runs(old list, result.list) }
   claim if succeeds { adds_just(old list, result.list, study.runs) }
   claim if succeeds {
@@ -151,8 +157,7 @@ fn make_plan(take list: RunList, study: Study, digits: Digits?) -> Plan {
   }
 
   list.add_new(study.runs) catch e { fail folders.bad_file(folders.list_name, e.message) }
-  differences = Table(list, study.runs, digits)
-  Plan { new_runs: list.due(study.runs), differences, list }
+  Plan { new_runs: list.due(study.runs), list }
 }
 
 fn apply_defaults(take list: RunList, study: Study) -> RunList {
