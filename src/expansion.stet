@@ -75,7 +75,7 @@ pub Combinations is Iterator {
     }
 
     if @is_done { return none }
-    run = fill_in(@template, edit @odometer)
+    run = instantiate(@template, edit @odometer)
     spec found = Combination { picks: @odometer.picks, run }
     proof is_the_next(@given, @template, @odometer.starts, found)
     @given = proof_only(@given + [found])
@@ -95,14 +95,14 @@ spec fn goes_on(before: Odometer, after: Odometer) -> Bool {
   before.picks.is_prefix_of(after.picks) and before.starts == after.starts
 }
 
-fn fill_in(template: Template, edit odometer: Odometer) -> Tree {
+fn instantiate(template: Template, edit odometer: Odometer) -> Tree {
   proved require has_no_clash(template)
   claim goes_on(old odometer, odometer)
     and gives(template, picks_since(old odometer, odometer), result)
 
   match template {
     :fixed(value) => value
-    :list(items) => :list(fill_in_items(items, edit odometer))
+    :list(items) => :list(instantiate_items(items, edit odometer))
     :object(members) => {
       var object = json.from_members([])
       add_members(edit object, members, edit odometer)
@@ -110,12 +110,12 @@ fn fill_in(template: Template, edit odometer: Odometer) -> Tree {
     }
     :vary(variation) => {
       position = odometer.pick(variation.values.size, variation.link)
-      fill_in(variation.values[position], edit odometer)
+      instantiate(variation.values[position], edit odometer)
     }
   }
 }
 
-fn fill_in_items(items: [Template], edit odometer: Odometer) -> List<Tree> {
+fn instantiate_items(items: [Template], edit odometer: Odometer) -> List<Tree> {
   proved require every item in items { has_no_clash(item) }
   claim goes_on(old odometer, odometer)
     and items_give(items, picks_since(old odometer, odometer), result)
@@ -123,7 +123,7 @@ fn fill_in_items(items: [Template], edit odometer: Odometer) -> List<Tree> {
   var values = List<Tree>()
   for index, item in items {
     spec before = odometer
-    value = fill_in(item, edit odometer)
+    value = instantiate(item, edit odometer)
     proof one_more_item(
       items[..index + 1],
       picks_since(old odometer, before),
@@ -192,7 +192,7 @@ fn add_member(edit object: Tree, member: Member, edit odometer: Odometer) {
     and every field in fields_since(old object, object) { can_set(member, field.key) }
 
   match member {
-    :parameter(key, value) => add_field(edit object, key, fill_in(value, edit odometer))
+    :parameter(key, value) => add_field(edit object, key, instantiate(value, edit odometer))
     :choice(choice) => {
       chosen = choice.alternatives[odometer.pick(choice.alternatives.size, link: none)]
       add_field(edit object, choice.key, :text(chosen.name))

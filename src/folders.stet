@@ -37,9 +37,10 @@ pub fn load_list(folder: io.Folder) -> RunList {
   list_file.decode(source) catch e { fail bad_file(list_name, e.message) }
 }
 
-// If the list has lost a run, going on would give that run a second number, or give its number to
-// another.
-pub fn check_list_is_current(folder: io.Folder, list: RunList) {
+// Refuses a folder that has more than its list accounts for. If that's a run's file or row, going
+// on would give the run a second number, or give its number to another. If it's a column or a cell
+// that was added to the table, going on would erase it.
+pub fn check_against_list(folder: io.Folder, list: RunList) {
   listed = list.numbers()
   for name in folder.list_names() {
     number = run_lists.number_of_file(name) else continue

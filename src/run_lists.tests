@@ -2,7 +2,7 @@ type Disk = thin | thick | warped | barred | absent
 
 fn named(name: Str) -> Identity { identities.identity(:text(name)) }
 
-fn wanting(disks: [Disk]) -> Map<Identity, Text> {
+fn runs_for(disks: [Disk]) -> Map<Identity, Text> {
   Map.of(disks, disk => (named("{disk.name}"), "{disk.name}"))
 }
 
@@ -16,9 +16,9 @@ test "however a study changes, a run's number is its rank of first appearance" (
     seen_before = seen.size
     for disk in disks { _ = seen.push_unique(disk) }
 
-    list.add_new(wanting(disks))
-    expect list.due(wanting(disks)).map(run => run.json) == wanting(seen[seen_before..]).values()
-    list.mark_written(wanting(disks))
+    list.add_new(runs_for(disks))
+    expect list.due(runs_for(disks)).map(run => run.json) == runs_for(seen[seen_before..]).values()
+    list.mark_written(runs_for(disks))
     expect list.runs.size == seen.size
     for index, disk in seen {
       expect list.runs.get(named("{disk.name}"))?.number == index + 1
@@ -30,17 +30,17 @@ test "a gap in the earlier numbers isn't filled" {
   var list = RunList.new()
   list.restore(named("thin"), earlier(0))
   list.restore(named("thick"), earlier(7))
-  wanted = wanting([:warped, :thin])
+  wanted = runs_for([:warped, :thin])
   list.add_new(wanted)
   expect list.due(wanted) == [Run { number: 8, batch: 1, is_pending: true, json: "warped" }]
 }
 
 test "a run that never got its file is due whenever it's wanted again" {
   var list = RunList.new()
-  list.add_new(wanting([:thin, :thick]))
-  list.mark_written(wanting([:thick]))
-  expect list.due(wanting([:thick])).is_empty()
-  expect list.due(wanting([:thick, :thin])).map(run => run.number) == [1]
+  list.add_new(runs_for([:thin, :thick]))
+  list.mark_written(runs_for([:thick]))
+  expect list.due(runs_for([:thick])).is_empty()
+  expect list.due(runs_for([:thick, :thin])).map(run => run.number) == [1]
 }
 
 test "a list can't repeat a number or a run, or count past the largest number" {
@@ -53,7 +53,7 @@ test "a list can't repeat a number or a run, or count past the largest number" {
   }
 
   list.restore(named("thick"), earlier(Int.max_value()))
-  expect list.add_new(wanting([:warped])) fails Mistake {
+  expect list.add_new(runs_for([:warped])) fails Mistake {
     message: "there's no number left after 9223372036854775807",
   }
 }

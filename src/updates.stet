@@ -57,7 +57,7 @@ pub fn update_folder(path: Path, study: Study, digits: Digits?) -> Outcome {
   // Nothing is saved until the list that was read has been checked against the folder.
   claim before folders.save_list(_, _) {
     last folders.load_list returned was
-      and last folders.check_list_is_current(_, checked) returned _
+      and last folders.check_against_list(_, checked) returned _
       and identical(checked, was)
   }
 
@@ -141,7 +141,7 @@ pub fn preview_folder(path: Path, study: Study) -> Plan {
 
 fn plan_for_folder(folder: io.Folder, study: Study) -> Plan {
   list = folders.load_list(folder)
-  folders.check_list_is_current(folder, list)
+  folders.check_against_list(folder, list)
   plan = make_plan(apply_defaults(list, study), study)
   folders.check_names_are_free(folder, plan.new_runs)
   plan
