@@ -7,8 +7,9 @@ import ./expansion { Combinations }
 import ./identities { Identity }
 import ./places { Place }
 import ./settings { Settings }
-import ./warnings { UnseenValues, Warning }
+import ./warnings { IdleRules, UnseenValues, Warning }
 
+// What the settings expand to. The tallies behind its warnings are local to `expand`.
 pub type Study {
   // Each run is under the identity that these defaults give it.
   pub readonly defaults: Defaults,
@@ -18,8 +19,6 @@ pub type Study {
   pub readonly never_set: List<Place>,
   pub readonly excluded_count: Int = 0,
   pub readonly duplicate_count: Int = 0,
-  // The rules that have matched nothing, which is often a slip.
-  idle_rules: List<Rule>,
   pub readonly warnings: List<Warning> = [],
 }
 
@@ -76,14 +75,9 @@ pub fn expand(settings: Settings) -> Study {
     }
   }
 
-  var study = Study {
-    defaults: settings.defaults,
-    never_set: settings.defaults.by_place.keys(),
-    idle_rules: settings.rules,
-  }
-
+  var study = Study { defaults: settings.defaults, never_set: settings.defaults.by_place.keys() }
   var all = Combinations(settings.template)
-  var unseen = UnseenValues(settings.rules)
+  var unseen = UnseenValues(settings.rules), idle = IdleRules(settings.rules)
   while all.next() is some(combination) {
     // The study has just the runs given so far that no rule matches.
     invariant every identity, spelled in study.runs {
@@ -105,12 +99,12 @@ pub fn expand(settings: Settings) -> Study {
       }
     }
 
-    study.offer(combination, settings.rules)
+    if study.offer(combination, settings.rules) is :excluded { idle.cross_off(combination) }
     unseen.cross_off(combination)
   }
 
-  study.warnings = warnings.missing_dollars(settings.template)
-    + warnings.collect(settings.rules, unseen, study.idle_rules)
+  study.warnings =
+    warnings.missing_dollars(settings.template) + warnings.collect(settings.rules, unseen, idle)
   prove every place: Place, value: ListedValue {
     if study.warnings.has(:absent_value(place, value)) {
       every found in all.given { not value.is_in(found.run) }
@@ -122,7 +116,9 @@ pub fn expand(settings: Settings) -> Study {
 
 spec fn is_excluded(run: Tree, rules: [Rule]) -> Bool { rules.any(rule => rule.matches(run)) }
 
-fn Study.offer(edit self, combination: Tree, rules: [Rule]) {
+type Verdict = included | excluded
+
+fn Study.offer(edit self, combination: Tree, rules: [Rule]) -> Verdict {
   // The combination joins the study exactly when no rule matches it, and nothing else comes or
   // goes.
   claim every other: Identity {
@@ -139,10 +135,10 @@ fn Study.offer(edit self, combination: Tree, rules: [Rule]) {
   @never_set.retain(place => place.value_in(combination) is none)
   if rules.any(rule => rule.matches(combination)) {
     @excluded_count += 1
-    @idle_rules.retain(rule => not rule.matches(combination))
-    return
+    return :excluded
   }
 
   identity = @defaults.identity(combination)
   if @runs.has(identity) { @duplicate_count += 1 } else { @runs[identity] = combination.json() }
+  :included
 }

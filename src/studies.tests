@@ -1,6 +1,14 @@
 import random
 import ./sketches
 
+fn idle_rules_of(study: Study) -> List<Text> {
+  study.warnings.filter_map(warning => if warning is :idle_rule(rule) {
+    some(rule.name)
+  } else {
+    none
+  })
+}
+
 test "equal combinations are one run, spelled as the first was" {
   study = expand(settings.parse(`{"a": {"$vary": [1.0, 2, 1, 10e-1]}}`))
   expect study.runs.values() == [`{"a":1.0}`, `{"a":2}`]
@@ -12,7 +20,7 @@ test "any rule excludes a run, and only a rule that matches nothing is idle" {
   study = expand(settings.parse(source))
   expect study.runs.values() == [`{"a":1}`]
   expect study.duplicate_count == 0 and study.excluded_count == 2
-  expect study.idle_rules.map(rule => rule.place.name) == ["$exclude[2]"]
+  expect idle_rules_of(study) == ["$exclude[2]"]
 }
 
 test "an unchosen alternative creates no duplicates either" {
@@ -42,7 +50,7 @@ test "drawn rules exclude just the runs that the model's do" (seed: u64) {
     if not combinations.any(run => sketches.matches(rule, run)) { idle.push("$exclude[{index}]") }
   }
 
-  expect study.idle_rules.map(rule => rule.place.name) == idle
+  expect idle_rules_of(study) == idle
   expect study.warnings.map(warning => sketches.respell_warning(warning.message()))
     == sketches.warnings_of(sketch, rules)
 }

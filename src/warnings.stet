@@ -73,14 +73,23 @@ pub fn UnseenValues.cross_off(edit self, combination: Tree) {
   }
 }
 
-// Goes rule by rule, once every combination has been seen. An idle rule is one that matched none.
-pub fn collect(rules: [Rule], unseen: UnseenValues, idle_rules: [Rule]) -> List<Warning> {
+// The rules that have matched no combination so far.
+pub type IdleRules { rules: List<Rule> }
+
+pub fn IdleRules.new(rules: [Rule]) -> IdleRules { IdleRules { rules } }
+
+pub fn IdleRules.cross_off(edit self, combination: Tree) {
+  @rules.retain(rule => not rule.matches(combination))
+}
+
+// Goes rule by rule, once every combination has been seen.
+pub fn collect(rules: [Rule], unseen: UnseenValues, idle: IdleRules) -> List<Warning> {
   claim every place: Place, value: ListedValue {
     result.has(:absent_value(place, value))
       == (unseen.has(value) and any rule in rules { rule.place == place and rule.lists(value) })
   }
 
-  idle_places = Set.of(idle_rules.map(rule => rule.place))
+  idle_places = Set.of(idle.rules.map(rule => rule.place))
   rules.flat_map(rule => warnings_about(rule, unseen, idle_places.has(rule.place)))
 }
 
