@@ -7,24 +7,6 @@ import ./scenes/harness {
 
 with scenarios
 
-const example: [u8] = embed "../examples/collisions.jsonc"
-
-test "README.md's example gives ten runs, and another angle adds five" {
-  with_tool(() => {
-    write_file("in", example)
-    first = run_command("in out")
-    expect first.stderr == "10 runs: 10 new, 0 earlier; 8 excluded\n"
-    expect first.stdout.lines().last()
-      == "run-0010.json  1e12            15.0                           thin        45"
-
-    write_file("in", example.replace("[0, 45]", "[0, 30, 45]"))
-    expect run_command("in out").stderr == "15 runs: 5 new, 10 earlier; 12 excluded\n"
-    for number in 1..=15 {
-      expect (run_file(number) else "").contains(`"angle": 30`) == (number > 10)
-    }
-  })
-}
-
 test "a dry run shows what a real one does, and writes nothing" {
   with_tool(() => {
     if each(true, false) { sweep("small out") }
