@@ -19,7 +19,10 @@ type Spellings = Map<Identity, Text>
 type Comparison = above | at_least | below | at_most
 type Bound = number(json.Number) | parameter(Place)
 
-pub fn Rule.matches(self, run: Tree) -> Bool { @conditions.all(condition => condition.holds(run)) }
+// This runs for every rule on every combination, where a call would add about 2%.
+pub inline fn Rule.matches(self, run: Tree) -> Bool {
+  @conditions.all(condition => condition.holds(run))
+}
 
 // No condition holds of a parameter that the run doesn't have, and only numbers are compared.
 fn Condition.holds(self, run: Tree) -> Bool {
